@@ -1,0 +1,67 @@
+// Points and lines on the ground. Everything is in whole feet, so no verdict depends on rounding.
+import json { Json }
+
+// This is room for the map and the longest shot off its edge, and keeps products from overflowing.
+pub type Coordinate = Int where -4000 <= it <= 4000
+
+// As on the screen, x grows to the east and y grows to the south.
+pub data Point { x: Coordinate, y: Coordinate }
+pub Point is Json
+
+pub data Line { from: Point, to: Point }
+
+// An exact share of the way along a line, from its start to its end.
+pub data Fraction { part: Int, whole: Int } where 0 <= part <= whole and whole > 0
+
+pub fn Point.new(x: Coordinate, y: Coordinate) -> Point { Point { x, y } }
+
+pub fn Point.nearest(x: F64, y: F64) -> Point {
+  Point(x.round().to_int_clamped(-4000, 4000), y.round().to_int_clamped(-4000, 4000))
+}
+
+// The angle is in degrees, clockwise from north.
+pub fn Point.toward(self, degrees: F64, feet: F64) -> Point {
+  angle = degrees.to_radians()
+  Point.nearest(F64(@x) + feet * angle.sin(), F64(@y) - feet * angle.cos())
+}
+
+pub fn Line.new(from: Point, to: Point) -> Line { Line { from, to } }
+
+pub fn Line.squared_length(self) -> Int {
+  (east, south) = (@to.x - @from.x, @to.y - @from.y)
+  east * east + south * south
+}
+
+pub fn Line.length(self) -> F64 { F64(@squared_length()).sqrt() }
+
+// This rounds up, so that a line that's just out of range never reads as being within it.
+pub fn Line.feet(self) -> Int { @length().ceil().to_int() else panic("a length is finite") }
+
+pub fn Line.at(self, share: Fraction) -> Point {
+  along = F64(share.part) / F64(share.whole)
+  Point.nearest(
+    F64(@from.x) + along * F64(@to.x - @from.x),
+    F64(@from.y) + along * F64(@to.y - @from.y),
+  )
+}
+
+pub fn Line.middle(self) -> Point { @at(Fraction { part: 1, whole: 2 }) }
+
+// This is positive for a point on the right of someone who walks the line, and zero for one on it.
+pub fn Line.side_of(self, point: Point) -> Int {
+  (@to.x - @from.x) * (point.y - @from.y) - (@to.y - @from.y) * (point.x - @from.x)
+}
+
+pub fn Fraction.is_at_most(self, other: Fraction) -> Bool {
+  claim result == is_no_later(self, other)
+
+  @part * other.whole <= other.part * @whole
+}
+
+pub spec fn is_no_later(a: Fraction, b: Fraction) -> Bool { a.part * b.whole <= b.part * a.whole }
+
+expect Line(Point(0, 0), Point(300, 400)).feet() == 500
+expect Line(Point(0, 0), Point(500, 1)).feet() == 501
+expect Line(Point(10, 20), Point(50, 0)).at(Fraction { part: 1, whole: 4 }) == Point(20, 15)
+expect Point(10, 10).toward(90.0, 5.0) == Point(15, 10)
+expect Point(10, 10).toward(0.0, 5.0) == Point(10, 5)
