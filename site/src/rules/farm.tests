@@ -1,0 +1,29 @@
+test "every footprint is convex and clockwise, so it blocks just where it's drawn" {
+  for shape in obstacles.map(it => it.shape) + [pond] {
+    expect shape.vertices().all(vertex => shape.has(vertex))
+  }
+}
+
+test "every corner is on open ground" { expect corners.all(corner => is_open_ground(corner.at)) }
+
+test "a tripod can stand among trees, but not on a roof, a hedge or the pond" {
+  expect is_open_ground(Point(870, 220))
+  for point in [
+    Point(560, 400), Point(950, 600), Point(905, 470), Point(19, 400), Point(600, 781),
+  ] {
+    expect not is_open_ground(point)
+  }
+}
+
+test "a point off the map comes back to its edge" {
+  expect open_ground_near(Point(-300, 2000)) == Point(20, 780)
+}
+
+test "there's open ground within 45 feet of anywhere" {
+  for x in 20..=1180 by 10 {
+    for y in 20..=780 by 10 {
+      found = open_ground_near(Point(x, y))
+      expect (found.x - x).pow(2) + (found.y - y).pow(2) <= 45 * 45
+    }
+  }
+}
