@@ -1,0 +1,127 @@
+// The crew chief's plan, and every way to change it.
+import json { Json }
+import ./farm
+import ./geometry { Line, Point }
+import ./sight { Conditions, Range, Season }
+
+// Any closer, and one marker would hide another, and three on one spot would pass for a loop.
+pub const min_spacing = 25
+
+pub const max_stations = 26
+
+// A station keeps its letter, from A to Z, while others come and go.
+pub type Letter = Int where 0 <= it < max_stations
+
+pub data Station { key letter: Letter, at: Point }
+pub Station is Json
+
+pub fn Station.name(self) -> Text { "{Char(u8(65 + @letter))}" }
+
+pub type Refusal = no_footing | crowded | no_letters_left
+
+// The stations are in the order of the loop.
+pub type Plan { pub readonly stations: List<Station>, pub readonly conditions: Conditions }
+  claim every station in @stations { farm.is_open_ground(station.at) }
+  claim every i, a in @stations {
+    every j, b in @stations { i == j or (a.letter != b.letter and are_apart(a.at, b.at)) }
+  }
+
+pub Plan is Json
+
+pub fn Plan.new(conditions: Conditions) -> Plan { Plan { stations: [], conditions } }
+
+// A plan whose loop goes through the points in order.
+pub fn Plan.through(points: [Point], conditions: Conditions) -> Plan {
+  var plan = Plan(conditions)
+  for point in points { _ = plan.insert(plan.stations.size, point) }
+  plan
+}
+
+pub fn Plan.set_season(edit self, season: Season) {
+  claim @stations == old @stations
+  claim @conditions == Conditions { season, range: old @conditions.range }
+
+  @conditions.season = season
+}
+
+pub fn Plan.set_range(edit self, range: Range) {
+  claim @stations == old @stations
+  claim @conditions == Conditions { season: old @conditions.season, range }
+
+  @conditions.range = range
+}
+
+pub fn Plan.find(self, letter: Letter) -> Station? {
+  @stations.first_where(it => it.letter == letter)
+}
+
+// The new station joins the loop where it adds the least walking.
+pub fn Plan.add(edit self, point: Point) -> Letter {
+  @insert(shortest_detour(@stations, point), point)
+}
+
+fn Plan.insert(edit self, position: Size, point: Point) -> Letter {
+  require position <= @stations.size
+
+  spec before = old @stations
+  claim if fails { identical(self, old self) }
+  claim if succeeds {
+    @stations == before[..position] + [Station { letter: result, at: point }] + before[position..]
+  }
+
+  var letter: Letter = 0
+  while @stations.any(it => it.letter == letter) {
+    letter = Letter.of(letter + 1) else fail Refusal.no_letters_left
+  }
+
+  check_room(@stations, Station { letter, at: point })
+  @stations.insert(position, Station { letter, at: point })
+  letter
+}
+
+pub fn Plan.move(edit self, letter: Letter, to: Point) {
+  claim if fails { identical(self, old self) }
+  claim @stations.size == old @stations.size
+  claim every i, station in old @stations {
+    @stations[i]
+      == if succeeds and station.letter == letter { Station { letter, at: to } } else { station }
+  }
+
+  position = @stations.find_where(it => it.letter == letter) else return
+  check_room(@stations, Station { letter, at: to })
+  @stations[position].at = to
+}
+
+pub fn Plan.remove(edit self, letter: Letter) {
+  claim every station: Station {
+    @stations.has(station) == ((old @stations).has(station) and station.letter != letter)
+  }
+
+  position = @stations.find_where(it => it.letter == letter) else return
+  _ = @stations.remove(position)
+}
+
+fn are_apart(a: Point, b: Point) -> Bool {
+  Line(a, b).squared_length() >= min_spacing * min_spacing
+}
+
+fn check_room(stations: [Station], station: Station) {
+  if not farm.is_open_ground(station.at) { fail Refusal.no_footing }
+  if stations.any(it => it.letter != station.letter and not are_apart(it.at, station.at)) {
+    fail Refusal.crowded
+  }
+}
+
+// A tie goes to the later position, so that the first three stations are in the order A, B, C.
+fn shortest_detour(stations: [Station], point: Point) -> Size {
+  var best = 0, least = Int.max_value()
+  for i, station in stations {
+    next = stations[(i + 1) % stations.size]
+    detour = Line(station.at, point).feet()
+      + Line(point, next.at).feet()
+      - Line(station.at, next.at).feet()
+    if detour <= least { (best, least) = (i + 1, detour) }
+  }
+
+  best
+}

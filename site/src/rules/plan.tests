@@ -1,0 +1,49 @@
+const winter = Conditions { season: :winter, range: 500 }
+
+fn triangle() -> Plan {
+  var plan = Plan(winter)
+  for point in [Point(100, 50), Point(700, 50), Point(400, 450)] { _ = plan.add(point) }
+  plan
+}
+
+fn order(plan: Plan) -> Text { plan.stations.map(it => it.name()).join("") }
+
+test "a new station joins the nearest leg, with the first free letter" {
+  var plan = triangle()
+  expect order(plan) == "ABC"
+  _ = plan.add(Point(400, 30))
+  expect order(plan) == "ADBC"
+  plan.remove(1)
+  _ = plan.add(Point(200, 280))
+  expect order(plan) == "ADCB"
+}
+
+test "a station is refused on a roof, or within 25 feet of another" {
+  var plan = triangle()
+  expect plan.add(Point(560, 400)) fails :no_footing
+  expect plan.add(Point(124, 50)) fails :crowded
+  expect plan.move(1, Point(560, 400)) fails :no_footing
+  expect plan.move(1, Point(124, 50)) fails :crowded
+  expect plan == triangle()
+  plan.move(1, Point(125, 50))
+  plan.move(1, Point(126, 50))
+  expect plan.find(1)?.at == Point(126, 50)
+}
+
+test "the letters run out after Z" {
+  var plan = Plan.through(List.filled_by(26, i => Point(100 + 30 * i, 50)), winter)
+  expect order(plan) == "ABCDEFGHIJKLMNOPQRSTUVWXYZ"
+  expect plan.add(Point(400, 450)) fails :no_letters_left
+}
+
+test "a saved plan reads back, unless it has been edited to break a rule" {
+  saved = json.encode(triangle())
+  expect json.try_decode<Plan>(saved) == triangle()
+  for (from, to) in [
+    (`"x":400,"y":450`, `"x":560,"y":400`),
+    (`"letter":1`, `"letter":0`),
+    ("500", "5"),
+  ] {
+    expect json.try_decode<Plan>(saved.replace(from, to)) is none
+  }
+}
