@@ -22,6 +22,7 @@ pub type Refusal = no_footing | crowded | no_letters_left
 // The stations are in the order of the loop.
 pub type Plan { pub readonly stations: List<Station>, pub readonly conditions: Conditions }
   claim every station in @stations { farm.is_open_ground(station.at) }
+  // allow(slow-guard): There are only 26 letters, so a longer list soon fails.
   claim every i, a in @stations {
     every j, b in @stations { i == j or (a.letter != b.letter and are_apart(a.at, b.at)) }
   }

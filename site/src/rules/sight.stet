@@ -91,7 +91,7 @@ pub proof fn summer_lines_last(
 ) {
   require planned.season == :summer and planned.range <= actual.range
 
-  claim if look(obstacles, planned, line) == :clear { look(obstacles, actual, line) == :clear }
+  claim if can_see(obstacles, planned, line) { can_see(obstacles, actual, line) }
 }
 
 // A crew that shoots a foresight can always shoot the backsight from the other end.
@@ -101,12 +101,12 @@ pub proof fn lines_work_both_ways(
   a: Point,
   b: Point,
 ) {
-  claim if look(obstacles, conditions, Line(a, b)) == :clear {
-    look(obstacles, conditions, Line(b, a)) == :clear
-  }
+  claim if can_see(obstacles, conditions, Line(a, b)) { can_see(obstacles, conditions, Line(b, a)) }
 
-  if first_strike(obstacles, conditions.season, Line(b, a)) is some(strike) {
-    mirrored = Fraction { part: strike.share.whole - strike.share.part, whole: strike.share.whole }
-    prove is_in_the_way(obstacles[strike.obstacle], conditions.season, Line(a, b), mirrored)
+  prove every obstacle in obstacles {
+    every share: Fraction {
+      mirrored = Fraction { part: share.whole - share.part, whole: share.whole }
+      touches(obstacle.shape, Line(b, a), share) == touches(obstacle.shape, Line(a, b), mirrored)
+    }
   }
 }

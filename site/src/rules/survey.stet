@@ -1,0 +1,101 @@
+// What a plan achieves: which corners are covered, and whether the loop closes.
+import ./farm { Corner }
+import ./geometry { Line, Point }
+import ./plan { Station }
+import ./sight { Conditions, Sight, can_see }
+
+// What a station finds when it aims at something.
+pub data Shot { station: Station, line: Line, sight: Sight }
+
+// `shot` is the shortest clear one, or else the shortest of all. It's none if there's no station.
+pub data Coverage { corner: Corner, shot: Shot? }
+
+// One side of the loop, from the shot's station to the next.
+pub data Leg { shot: Shot, to: Station }
+
+// Every Survey has to keep the brief's two rules, so nothing that's drawn from one can break them.
+pub type Survey {
+  pub readonly stations: List<Station>,
+  pub readonly conditions: Conditions,
+  pub readonly corners: List<Coverage>,
+  pub readonly legs: List<Leg>,
+  pub readonly is_closed: Bool,
+}
+  claim @corners.size == farm.corners.size
+  // A corner is covered exactly when some station has a clear line to it within the range.
+  claim every i, coverage in @corners {
+    coverage.corner == farm.corners[i]
+      and coverage.is_covered() == is_seen(coverage.corner, @stations, @conditions)
+  }
+  // The loop is closed exactly when it has three stations or more, and each sees both neighbors.
+  claim @is_closed == (@stations.size >= 3 and all_see_neighbors(@stations, @conditions))
+
+pub spec fn is_seen(corner: Corner, stations: [Station], conditions: Conditions) -> Bool {
+  any station in stations {
+    can_see(farm.obstacles, conditions, Line(station.at, corner.at))
+  }
+}
+
+pub spec fn all_see_neighbors(stations: [Station], conditions: Conditions) -> Bool {
+  every i, station in stations {
+    next = stations[if i + 1 == stations.size { 0 } else { i + 1 }]
+    can_see(farm.obstacles, conditions, Line(station.at, next.at))
+      and can_see(farm.obstacles, conditions, Line(next.at, station.at))
+  }
+}
+
+pub fn Survey.new(stations: [Station], conditions: Conditions) -> Survey {
+  claim result.stations == stations and result.conditions == conditions
+
+  corners = farm.corners.map(corner => cover(corner, stations, conditions))
+
+  // Two stations share one line, and don't make a loop.
+  leg_count = if stations.size >= 3 { stations.size } else { stations.size / 2 }
+  legs = List.filled_by(leg_count, i => {
+    shoot_leg(stations[i], stations[(i + 1) % stations.size], conditions)
+  })
+
+  is_closed = stations.size >= 3 and legs.all(leg => leg.shot.is_clear())
+  Survey { stations, conditions, corners, legs, is_closed }
+}
+
+pub fn Shot.is_clear(self) -> Bool { @sight == :clear }
+
+pub fn Coverage.is_covered(self) -> Bool { @shot is some(shot) and shot.is_clear() }
+
+pub fn Leg.name(self) -> Text { "{@shot.station.name()}–{@to.name()}" }
+
+pub fn Survey.unseen(self) -> List<Coverage> { @corners.filter(it => not it.is_covered()) }
+
+pub fn Survey.broken_legs(self) -> List<Leg> { @legs.filter(leg => not leg.shot.is_clear()) }
+
+pub fn Survey.is_complete(self) -> Bool {
+  // A crew is never sent out on a plan that leaves a corner it can't shoot, or a gap in its loop.
+  claim result
+    == (@stations.size >= 3
+      and all_see_neighbors(@stations, @conditions)
+      and every corner in farm.corners { is_seen(corner, @stations, @conditions) })
+
+  @is_closed and @corners.all(it => it.is_covered())
+}
+
+fn shoot_leg(from: Station, to: Station, conditions: Conditions) -> Leg {
+  claim result.shot.is_clear() == can_see(farm.obstacles, conditions, Line(from.at, to.at))
+  claim result.shot.is_clear() == can_see(farm.obstacles, conditions, Line(to.at, from.at))
+
+  proof sight.lines_work_both_ways(farm.obstacles, conditions, from.at, to.at)
+  proof sight.lines_work_both_ways(farm.obstacles, conditions, to.at, from.at)
+  Leg { shot: shoot(from, to.at, conditions), to }
+}
+
+fn shoot(station: Station, target: Point, conditions: Conditions) -> Shot {
+  line = Line(station.at, target)
+  Shot { station, line, sight: sight.look(farm.obstacles, conditions, line) }
+}
+
+fn cover(corner: Corner, stations: [Station], conditions: Conditions) -> Coverage {
+  claim result.corner == corner and result.is_covered() == is_seen(corner, stations, conditions)
+
+  shots = stations.map(station => shoot(station, corner.at, conditions))
+  Coverage { corner, shot: shots.min_by(shot => (not shot.is_clear(), shot.line.squared_length())) }
+}
