@@ -1,0 +1,1 @@
+#map { display: block; width: 100%; height: auto; user-select: none }
