@@ -55,9 +55,22 @@ main { max-width: 88rem; margin: 0 auto; padding: 0.75rem clamp(0.75rem, 2.5vw, 
   text-transform: uppercase;
 }
 
+/* These keep room for their longest wording, so that the map never shifts under a drag. */
+hgroup { display: block; margin: 0.9rem 0 }
+h1 { margin: 0; font: 700 clamp(1.4rem, 3.1vw, 2.6rem) / 1.15 var(--font-heading); letter-spacing: -0.01em }
+.deck { margin: 0.25rem 0 0; font: clamp(0.95rem, 1.7vw, 1.2rem) / 1.3 var(--font-heading); color: var(--faint-ink) }
+.deck.open { color: var(--fault) }
+
 .spread { display: grid; grid-template-columns: minmax(0, 1fr) 19rem; gap: 1.5rem; align-items: start }
 figure { margin: 0 }
+figcaption { margin-top: 0.5rem; font-size: 0.8rem; color: var(--faint-ink) }
+aside { display: grid; gap: 0.9rem }
 
 @media (max-width: 60rem) {
   .spread { grid-template-columns: minmax(0, 1fr); gap: 0.75rem }
+}
+
+@media (max-width: 44rem) {
+  h1, .deck { min-height: 2lh }
+  h1 { font-size: min(1.6rem, 5.6vw) }
 }

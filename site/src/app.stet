@@ -1,16 +1,22 @@
 // A newspaper map for placing survey stations, so that every boundary corner can be seen.
 import ./desk
+import ./map/lines { LineKey }
 import ./map/map { FarmMap }
-import ./panel/controls { SeasonSwitch }
+import ./panel/controls { RangeSlider, SeasonSwitch }
+import ./words/summary { deck, headline }
 
 view Page() {
   <main class="light {desk.conditions.season.name}">
     <p class="masthead">
       <b>"Survey Sight Line Planner"</b><span>"Aldous Farm, Tamarack Road"</span>
     </p>
+    <hgroup aria-live="polite">
+      <h1>{headline(desk.findings)}</h1>
+      <p class="deck" class.open={not desk.findings.is_closed}>{deck(desk.findings)}</p>
+    </hgroup>
     <div class="spread">
-      <figure><FarmMap/></figure>
-      <aside><SeasonSwitch/></aside>
+      <figure><FarmMap/><figcaption><LineKey/></figcaption></figure>
+      <aside><SeasonSwitch/><RangeSlider/></aside>
     </div>
   </main>
 }

@@ -16,3 +16,7 @@
 .season-switch :global(svg) { grid-row: span 2; width: 1.25rem; height: 1.25rem }
 .season-switch small { color: inherit; font-weight: 400 }
 .season-switch :not(:checked) + .off, .season-switch :checked ~ .on { color: var(--paper) }
+
+.range { display: grid; grid-template-columns: 1fr auto; gap: 0.15rem; align-items: baseline }
+.range label, .range output { font-weight: 700; font-variant-numeric: tabular-nums }
+.range input, .range small { grid-column: span 2; width: 100%; margin: 0; color: var(--faint-ink); accent-color: var(--ink) }

@@ -1,0 +1,11 @@
+.symbol { scale: var(--mark) }
+.ring { fill: transparent; stroke-width: 1.5 }
+text { font-size: 15px; font-weight: 700; fill: var(--paper); text-anchor: middle; dominant-baseline: central }
+
+.corner rect { fill: var(--shot); stroke: var(--paper); stroke-width: 1.5 }
+.unseen rect { fill: var(--paper); stroke: var(--fault); stroke-width: 2 }
+.unseen text { fill: var(--fault) }
+.unseen .ring { fill: var(--fault); fill-opacity: 0.12; stroke: var(--fault); stroke-width: 1 }
+
+.tripod { stroke: var(--ink); stroke-width: 3; stroke-linecap: round }
+.head { fill: var(--ink); stroke: var(--paper); stroke-width: 2 }

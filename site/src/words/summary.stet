@@ -1,0 +1,49 @@
+// The sentences that sum up a survey.
+import ../rules/survey { Coverage, Leg, Survey }
+
+pub fn headline(survey: Survey) -> Text {
+  (unseen, season) = (survey.unseen(), survey.conditions.season.name)
+  if unseen.size == survey.corners.size { return "All {unseen.size} corners remain unseen" }
+  if unseen.size == 1 { return "Corner {numbers(unseen)} remains unseen in {season}" }
+  if unseen.size > 1 { return "Corners {numbers(unseen)} remain unseen in {season}" }
+  if not survey.is_closed {
+    return "Every corner is seen in {season}, but the loop is open"
+  }
+
+  "Every corner is seen in {season}, from {survey.stations.size} setups"
+}
+
+// The line under the headline, which is about the loop.
+pub fn deck(survey: Survey) -> Text {
+  (count, broken) = (survey.stations.size, survey.broken_legs())
+  if survey.is_closed {
+    return "The loop is closed: each of its {count} stations can see both its neighbors."
+  }
+
+  if count == 0 {
+    return "There are no stations yet. Click the map to set up the first."
+  }
+
+  if count < 3 {
+    return "There is no loop yet. It takes 3 stations, and this plan has {count}."
+  }
+
+  "The loop of {count} stations is open, because {name_legs(broken)} can’t be shot."
+}
+
+fn numbers(corners: [Coverage]) -> Text { listed(corners.map(it => "{it.corner.number}")) }
+
+fn name_legs(legs: [Leg]) -> Text {
+  match legs.size {
+    1 => "leg {legs[0].name()}"
+    2 | 3 => "legs {listed(legs.map(leg => leg.name()))}"
+    else => "{legs.size} legs"
+  }
+}
+
+pub fn listed(items: [Text]) -> Text {
+  if items.size < 2 { return items.join("") }
+  "{items[..items.size - 1].join(", ")} and {items[items.size - 1]}"
+}
+
+expect listed(["1", "2", "3"]) == "1, 2 and 3"
