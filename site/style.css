@@ -63,8 +63,14 @@ h1 { margin: 0; font: 700 clamp(1.4rem, 3.1vw, 2.6rem) / 1.15 var(--font-heading
 
 .spread { display: grid; grid-template-columns: minmax(0, 1fr) 19rem; gap: 1.5rem; align-items: start }
 figure { margin: 0 }
-figcaption { margin-top: 0.5rem; font-size: 0.8rem; color: var(--faint-ink) }
+figcaption { display: grid; align-items: center; min-height: 2rem; margin: 0.35rem 7.5rem 0 0; font-size: 0.8rem; color: var(--faint-ink) }
 aside { display: grid; gap: 0.9rem }
+aside section { display: grid; gap: 0.45rem; padding-top: 0.6rem; border-top: 1px solid var(--ink) }
+aside p { margin: 0; font-size: 0.85rem; line-height: 1.35; color: var(--faint-ink) }
+h2 { margin: 0; font: 700 1.15rem / 1.2 var(--font-heading) }
+
+.buttons { display: flex; gap: 0.35rem }
+.buttons button { flex: 1; padding-inline: 0.4rem; white-space: nowrap }
 
 @media (max-width: 60rem) {
   .spread { grid-template-columns: minmax(0, 1fr); gap: 0.75rem }

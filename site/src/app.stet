@@ -1,12 +1,19 @@
 // A newspaper map for placing survey stations, so that every boundary corner can be seen.
+import widgets/toasts
 import ./desk
 import ./map/lines { LineKey }
 import ./map/map { FarmMap }
-import ./panel/controls { RangeSlider, SeasonSwitch }
+import ./panel/controls { RangeSlider, SeasonSwitch, StationTools }
 import ./words/summary { deck, headline }
 
 view Page() {
-  <main class="light {desk.conditions.season.name}">
+  <main
+    class="light {desk.conditions.season.name}"
+    on.keydown.escape={
+      desk.put_back()
+      desk.choose(none)
+    }
+  >
     <p class="masthead">
       <b>"Survey Sight Line Planner"</b><span>"Aldous Farm, Tamarack Road"</span>
     </p>
@@ -16,7 +23,8 @@ view Page() {
     </hgroup>
     <div class="spread">
       <figure><FarmMap/><figcaption><LineKey/></figcaption></figure>
-      <aside><SeasonSwitch/><RangeSlider/></aside>
+      <aside><SeasonSwitch/><RangeSlider/><StationTools/></aside>
     </div>
+    <toasts.ToastList/>
   </main>
 }

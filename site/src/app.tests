@@ -1,5 +1,5 @@
 import test_tabs { css, open_tab }
-import ./reading { draft, path_of, place_of, season_switch, stations_on, text_of }
+import ./helpers { draft, path_of, place_of, season_switch, stations_on, text_of }
 
 with test_tabs
 

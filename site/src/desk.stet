@@ -1,13 +1,23 @@
 // The plan that's being worked on. Every change to it goes through this file.
+import widgets/toasts
+import ./rules/farm
 import ./rules/geometry { Point }
-import ./rules/plan { Plan }
+import ./rules/plan { Letter, Plan, Refusal, Station }
 import ./rules/sight { Conditions, Range, Season }
 import ./rules/survey { Survey }
 
-pub var current = first_draft()
+var settled = first_draft()
 
+// A station in the middle of a drag. It isn't part of the settled plan until it's set down, so an
+// interrupted drag leaves nothing to clean up.
+pub var carried: Station? = none
+
+var chosen: Letter? = none
+
+pub live current = with_carried(@settled, @carried)
 pub live conditions = @current.conditions
 pub live findings = Survey(@current.stations, @conditions)
+pub live chosen_station = if @chosen is some(letter) { @current.find(letter) } else { none }
 
 // The page opens on a plan that nearly works, so that there's something to mend.
 fn first_draft() -> Plan {
@@ -17,6 +27,74 @@ fn first_draft() -> Plan {
   }
 }
 
-pub fn set_season(season: Season) { @current.set_season(season) }
+fn with_carried(take shown: Plan, station: Station?) -> Plan {
+  var moved = shown
+  if station is some(it) {
+    moved.move(it.letter, it.at) catch _ { return shown }
+  }
 
-pub fn set_range(range: Range) { @current.set_range(range) }
+  moved
+}
+
+pub fn set_season(season: Season) { @settled.set_season(season) }
+
+pub fn set_range(range: Range) { @settled.set_range(range) }
+
+pub fn choose(letter: Letter?) { @chosen = letter }
+
+pub fn pick_up(letter: Letter) { @carried = @settled.find(letter) }
+
+// Over another station, the carried one waits at its last good place.
+pub fn carry_to(point: Point) {
+  station = @carried else return
+  var trial = copy @settled
+  trial.move(station.letter, farm.open_ground_near(point)) catch _ { return }
+  @carried = trial.find(station.letter)
+}
+
+pub fn set_down() { settle(copy @current) }
+
+pub fn put_back() { @carried = none }
+
+pub fn nudge(letter: Letter, east: Int, south: Int) {
+  station = @settled.find(letter) else return
+  choose(letter)
+  var next = @settled
+  next.move(letter, Point(station.at.x + east, station.at.y + south)) catch _ { return }
+  settle(next)
+}
+
+pub fn add_station(point: Point) -> ignorable Letter? {
+  var next = @settled
+  letter = next.add(point) catch refusal {
+    toasts.show(explain(refusal))
+    return none
+  }
+
+  settle(next)
+  choose(letter)
+  letter
+}
+
+pub fn remove_station(letter: Letter) {
+  var next = @settled
+  next.remove(letter)
+  settle(next)
+  choose(none)
+}
+
+pub fn clear() {
+  settle(Plan(@conditions))
+  choose(none)
+}
+
+fn settle(take next: Plan) {
+  put_back()
+  @settled = next
+}
+
+table explain(refusal: Refusal) -> Text {
+  :no_footing      => "A tripod can’t stand on a building, a hedge, the pond or the edge of the map."
+  :crowded         => "Stations have to be at least {plan.min_spacing} ft apart."
+  :no_letters_left => "A plan can have {plan.max_stations} stations, from A to Z."
+}

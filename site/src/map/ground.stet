@@ -108,7 +108,7 @@ view ScaleAndNorth() {
     <text x="0" y="-11">"0"</text>
     <text x="200" y="-11">"200 ft"</text>
   </g>
-  <g class="scale" transform="translate(1170 786)">
+  <g class="scale" transform="translate(1168 62)">
     <path d="M0 0V-26M-5-17 0-27 5-17"/>
     <text y="-32">"N"</text>
   </g>

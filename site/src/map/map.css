@@ -1,6 +1,10 @@
-/* --mark enlarges the markers and lines where the map is drawn small. */
-#map { display: block; width: 100%; height: auto; user-select: none; --mark: 1 }
+/* --mark keeps the markers and lines a handy size, however large the map is drawn. */
+#map { display: block; width: 100%; height: auto; user-select: none; touch-action: none; cursor: crosshair; --mark: calc(1 / var(--zoom)) }
+.carrying { --station-cursor: grabbing }
+
+/* The buttons go under the map, where they can't cover a corner or a station. */
+.frame :global(.zoomable-buttons) { inset: calc(100% + 0.35rem) 0 auto auto }
 
 @media (max-width: 44rem) {
-  #map { --mark: 2.2 }
+  #map { --mark: calc(2.4 / var(--zoom)) }
 }

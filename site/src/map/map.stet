@@ -1,12 +1,35 @@
 // The map, a layer at a time. One unit of the drawing is one foot.
+import extra/zoomable { Zoom, Zoomable }
 import ../desk
 import ../rules/farm
 import ./ground { Ground, PlaceNames }
 import ./lines { SightLines }
 import ./markers { CornerMarker, StationMarker }
+import ./pointer
 
 pub view FarmMap() {
-  <svg id="map" viewBox="0 0 {farm.width} {farm.height}" role="group" aria-label="Map of the farm">
+  var zoom = Zoom.new()
+
+  <div
+    class="frame"
+    class.carrying={desk.carried is not none}
+    style.--zoom={@zoom.scale}
+    on.pointermove={pointer.move(event)}
+    on.pointerup={pointer.lift(event)}
+    on.pointercancel={pointer.cancel(event)}
+  >
+    <Zoomable label="Map of the farm" zoom={edit @zoom} most={4.0}><Layers/></Zoomable>
+  </div>
+}
+
+view Layers() {
+  <svg
+    id="map"
+    viewBox="0 0 {farm.width} {farm.height}"
+    role="group"
+    aria-label="Corners and stations"
+    on.pointerdown={pointer.press_ground(event)}
+  >
     <Ground/>
     <PlaceNames/>
     <SightLines survey={desk.findings}/>

@@ -9,3 +9,7 @@ text { font-size: 15px; font-weight: 700; fill: var(--paper); text-anchor: middl
 
 .tripod { stroke: var(--ink); stroke-width: 3; stroke-linecap: round }
 .head { fill: var(--ink); stroke: var(--paper); stroke-width: 2 }
+
+.station { cursor: var(--station-cursor, grab); outline: none }
+.station:hover .ring, .chosen .ring { fill: #fff; fill-opacity: 0.55; stroke: var(--ink); stroke-width: 1.5 }
+:focus-visible .ring { stroke: var(--shot); stroke-width: 3 }

@@ -1,6 +1,8 @@
 // The markers for the boundary corners and the stations.
+import ../desk
 import ../rules/plan { Station }
 import ../rules/survey { Coverage }
+import ./pointer
 
 pub view CornerMarker(coverage: Coverage) {
   live corner = coverage.corner
@@ -19,10 +21,35 @@ pub view CornerMarker(coverage: Coverage) {
 }
 
 pub view StationMarker(station: Station) {
+  fn press(event: KeyEvent) {
+    if event.ctrl or event.meta or event.alt { return }
+    step = if event.shift { 1 } else { 10 }
+    match event.key {
+      "ArrowLeft" => desk.nudge(station.letter, -step, 0)
+      "ArrowRight" => desk.nudge(station.letter, step, 0)
+      "ArrowUp" => desk.nudge(station.letter, 0, -step)
+      "ArrowDown" => desk.nudge(station.letter, 0, step)
+      "Enter" | " " => desk.choose(station.letter)
+      "Delete" | "Backspace" => desk.remove_station(station.letter)
+      else => return
+    }
+
+    event.prevent_default()
+    event.stop_propagation()
+  }
+
   <g
     id="station-{station.letter}"
     class="station"
     transform="translate({station.at.x} {station.at.y})"
+    class.chosen={desk.chosen_station?.letter == station.letter}
+    role="button"
+    tabindex="0"
+    aria-label="Station {station.name()}"
+    aria-describedby="how-to"
+    on.keydown={press(event)}
+    on.pointerdown={pointer.press_station(station, event)}
+    on.pointermove={}
   >
     <g class="symbol">
       <circle class="ring" r="23"/>

@@ -19,6 +19,33 @@ pub view SeasonSwitch() {
   </label>
 }
 
+pub view StationTools() {
+  fn add() {
+    letter = desk.add_station(desk.current.vacant_spot()) else return
+    Window.focus("station-{letter}")
+  }
+
+  <section>
+    <h2>{desk.current.stations.size.with_noun("tripod setup", "tripod setups")}</h2>
+    <p id="how-to">
+      "Drag a station, or nudge it with the arrow keys. Click open ground to add one."
+    </p>
+    <div class="buttons">
+      <button on.click={add()}><Icon name={icons.plus}/>"Add"</button>
+      if desk.chosen_station is some(station) {
+        <button class="remove" on.click={desk.remove_station(station.letter)}>
+          "Remove {station.name()}"
+        </button>
+      } else {
+        <button class="remove" disabled>"Remove"</button>
+      }
+      <button disabled={desk.current.stations.is_empty()} on.click={desk.clear()}>
+        "Clear all"
+      </button>
+    </div>
+  </section>
+}
+
 pub view RangeSlider() {
   <div class="range">
     <label for="range">"Instrument range"</label>

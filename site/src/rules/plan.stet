@@ -56,6 +56,16 @@ pub fn Plan.find(self, letter: Letter) -> Station? {
   @stations.first_where(it => it.letter == letter)
 }
 
+// Somewhere near the middle of the map to put a station, for someone who hasn't pointed at a place.
+pub fn Plan.vacant_spot(self) -> Point {
+  for step in 0..100 {
+    spot = farm.open_ground_near(Point(400 + step % 10 * 70, 450 - step / 10 * 40))
+    if @stations.all(it => Line(it.at, spot).feet() > min_spacing + 10) { return spot }
+  }
+
+  panic("26 stations can't crowd 100 spots")
+}
+
 // The new station joins the loop where it adds the least walking.
 pub fn Plan.add(edit self, point: Point) -> Letter {
   @insert(shortest_detour(@stations, point), point)

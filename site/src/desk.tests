@@ -1,0 +1,110 @@
+import test_tabs { css }
+import ./helpers { click_map, draft, drag, open_page, point, start_drag, stations_on, text_of }
+
+with test_tabs
+
+test "the headline follows a drag, before the station is set down" {
+  tab = open_page()
+  start_drag(tab, (410, 320), (330, 440))
+  expect text_of(tab, "h1") == "Every corner is seen in winter, from 5 setups"
+  expect text_of(tab, ".deck")
+    == "The loop is closed: each of its 5 stations can see both its neighbors."
+  tab.pointer_up()
+  point(tab, 200, 450)
+  expect stations_on(tab) == ["A 330 440"] + draft[1..]
+
+  drag(tab, (660, 235), (700, 235))
+  expect text_of(tab, "h1") == "Every corner is seen in winter, but the loop is open"
+}
+
+test "a station that's picked up by its edge doesn't jump" {
+  tab = open_page()
+  drag(tab, (420, 325), (400, 425))
+  expect stations_on(tab)[0] == "A 390 420"
+}
+
+test "a dragged station stays off the barn, off other stations and on the map" {
+  tab = open_page()
+  start_drag(tab, (410, 320), (560, 378))
+  expect stations_on(tab)[0] == "A 560 368"
+  point(tab, 660, 240)
+  expect stations_on(tab)[0] == "A 560 368"
+  point(tab, 1300, 300)
+  tab.pointer_up()
+  expect stations_on(tab)[0] == "A 1180 300"
+}
+
+test "Escape puts a dragged station back, and letting go then does nothing" {
+  tab = open_page()
+  start_drag(tab, (410, 320), (330, 440))
+  tab.press("escape")
+  point(tab, 300, 440)
+  tab.pointer_up()
+  expect stations_on(tab) == draft
+}
+
+test "a finger drags a station, a second can't interfere, and an interruption puts it back" {
+  tab = open_page()
+  map = css("#map")
+  tab.finger_down(map, 410.0, 320.0)
+  tab.finger_move(map, 410.0, 440.0)
+  tab.finger_down(map, 660.0, 235.0, finger: 2)
+  tab.finger_move(map, 600.0, 150.0, finger: 2)
+  tab.finger_up(finger: 2)
+  expect stations_on(tab) == ["A 410 440"] + draft[1..]
+  tab.cancel_touch()
+  expect stations_on(tab) == draft
+}
+
+test "a click adds a station to the nearest leg, and a second click there adds no other" {
+  tab = open_page()
+  for _ in 0..2 { click_map(tab, 330, 440) }
+  expect stations_on(tab) == draft + ["F 330 440"]
+  expect tab.is_visible("6 tripod setups")
+  tab.click("Remove F")
+  expect stations_on(tab) == draft and tab.is_disabled("Remove")
+}
+
+test "a click on the pond says why it adds nothing" {
+  tab = open_page()
+  click_map(tab, 870, 470)
+  expect stations_on(tab) == draft
+  expect tab.has_text(css(".toast"), "A tripod can’t stand on")
+}
+
+test "on a zoomed map, stations still follow the pointer, and panning adds none" {
+  tab = open_page()
+  tab.click("Zoom in")
+  test_tabs.wait(1s)
+  drag(tab, (410, 320), (400, 440))
+  drag(tab, (760, 420), (700, 300))
+  expect stations_on(tab) == ["A 400 440"] + draft[1..]
+}
+
+test "a station can be added, moved and removed with the keys alone" {
+  tab = open_page()
+  tab.press_in("Add", "enter")
+  for key in ["left", "left", "up", "shift+right", "shift+down"] { tab.press(key) }
+  expect stations_on(tab) == draft + ["F 381 441"]
+  tab.press("delete")
+  expect stations_on(tab) == draft
+}
+
+test "an empty map says what to do, and it takes three stations to close a loop" {
+  tab = open_page()
+  tab.click("Clear all")
+  expect text_of(tab, "h1") == "All 8 corners remain unseen"
+  expect text_of(tab, ".deck") == "There are no stations yet. Click the map to set up the first."
+  click_map(tab, 520, 200)
+  click_map(tab, 680, 200)
+  expect text_of(tab, ".deck") == "There is no loop yet. It takes 3 stations, and this plan has 2."
+  click_map(tab, 600, 300)
+  expect tab.has_text(css(".deck"), "The loop is closed")
+}
+
+test "Add stops at Z, and says so" {
+  tab = test_tabs.open_tab("/")
+  for _ in 0..22 { tab.click("Add") }
+  expect tab.is_visible("26 tripod setups")
+  expect tab.count(css(".toast")) == 1 and tab.has_text(css(".toast"), "from A to Z")
+}

@@ -1,0 +1,50 @@
+// Helpers that work the page and read it back. The figures that the page tests expect were worked
+// out apart from this program, by crossing each line with each edge of each footprint.
+import test_tabs { BrowserTab, css, open_tab }
+
+pub const season_switch = "Summer, leaves on"
+
+pub fn text_of(tab: BrowserTab, selector: Str) -> Text { tab.texts(css(selector)).join(" | ") }
+
+pub fn path_of(tab: BrowserTab, selector: Str) -> Text? {
+  tab.attribute(css("#map {selector}"), "d")
+}
+
+// Where something is on the map, such as "410 320".
+pub fn place_of(tab: BrowserTab, selector: Str) -> Text {
+  transform = tab.attribute(css("#map {selector}"), "transform") else panic("it has no place")
+  transform.replace("translate(", "").replace(")", "")
+}
+
+// Each station's letter and place, in the order of the loop.
+pub fn stations_on(tab: BrowserTab) -> List<Text> {
+  tab.texts(css(".station")).map(name => "{name} {place_of(tab, "#station-{name[0] - 'A'}")}")
+}
+
+pub const draft: List<Text> = ["A 410 320", "B 660 235", "C 930 395", "D 810 670", "E 545 655"]
+
+// The window is large enough to show the whole map.
+pub fn open_page() -> BrowserTab {
+  tab = open_tab("/")
+  tab.resize(1440, 1000)
+  tab
+}
+
+pub fn point(tab: BrowserTab, x: Int, y: Int) { tab.point_at(css("#map"), F64(x), F64(y)) }
+
+pub fn click_map(tab: BrowserTab, x: Int, y: Int) {
+  point(tab, x, y)
+  tab.pointer_down()
+  tab.pointer_up()
+}
+
+pub fn start_drag(tab: BrowserTab, from: (Int, Int), to: (Int, Int)) {
+  point(tab, from.0, from.1)
+  tab.pointer_down()
+  point(tab, to.0, to.1)
+}
+
+pub fn drag(tab: BrowserTab, from: (Int, Int), to: (Int, Int)) {
+  start_drag(tab, from, to)
+  tab.pointer_up()
+}

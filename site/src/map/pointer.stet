@@ -1,0 +1,64 @@
+// Turns what a mouse or a finger does on the map into changes to the plan.
+import page
+import extra/gestures
+import ../desk
+import ../rules/farm
+import ../rules/geometry { Point }
+import ../rules/plan { Station }
+
+// The pointer that carries a station, and how far the station's middle is from it, so that the
+// station doesn't jump when it's picked up by its edge.
+data Grip { pointer: Int, east: Int, south: Int }
+
+var grip: Grip? = none
+var ground_presses = gestures.Pointers.new()
+
+pub fn press_station(station: Station, event: PointerEvent) {
+  // Otherwise the map would pan too.
+  event.stop_propagation()
+  if event.button != 0 or desk.carried is not none { return }
+
+  at = point_under(event)
+  @grip = Grip { pointer: event.id, east: station.at.x - at.x, south: station.at.y - at.y }
+  desk.pick_up(station.letter)
+  desk.choose(station.letter)
+}
+
+pub fn press_ground(event: PointerEvent) {
+  if event.button == 0 and desk.carried is none { @ground_presses.press(event) }
+}
+
+pub fn move(event: PointerEvent) {
+  _ = @ground_presses.move(event)
+  if @grip is some(grip) and grip.pointer == event.id {
+    at = point_under(event)
+    desk.carry_to(Point.nearest(F64(at.x + grip.east), F64(at.y + grip.south)))
+  }
+}
+
+pub fn lift(event: PointerEvent) {
+  if release(event) { desk.set_down() }
+  if @ground_presses.lift(event) { desk.add_station(point_under(event)) }
+}
+
+pub fn cancel(event: PointerEvent) {
+  if release(event) { desk.put_back() }
+  @ground_presses.cancel(event)
+}
+
+// Returns whether this pointer had a grip on a station.
+fn release(event: PointerEvent) -> Bool {
+  if @grip?.pointer != event.id { return false }
+  @grip = none
+  true
+}
+
+// The map is measured each time, since it may have been zoomed or scrolled.
+fn point_under(event: PointerEvent) -> Point {
+  box = page.rect("#map") else panic("the map is always drawn")
+  feet_per_pixel = F64(farm.width) / box.width
+  Point.nearest(
+    (event.client_x - box.x) * feet_per_pixel,
+    (event.client_y - box.y) * feet_per_pixel,
+  )
+}
