@@ -1,4 +1,5 @@
 // A newspaper map for placing survey stations, so that every boundary corner can be seen.
+import widgets/shortcuts { Command }
 import widgets/toasts
 import ./desk
 import ./map/lines { LineKey }
@@ -6,9 +7,17 @@ import ./map/map { FarmMap }
 import ./panel/controls { RangeSlider, SeasonSwitch, StationTools }
 import ./words/summary { deck, headline }
 
+const commands = [
+  Command { id: desk.Direction.back, label: "Undo", keys: "mod+z" },
+  Command { id: desk.Direction.forward, label: "Redo", keys: "mod+shift+z" },
+]
+
 view Page() {
+  var listener = shortcuts.Listener()
+
   <main
     class="light {desk.conditions.season.name}"
+    on.keydown={if @listener.press(event, commands) is some(direction) { desk.step(direction) }}
     on.keydown.escape={
       desk.put_back()
       desk.choose(none)

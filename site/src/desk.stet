@@ -1,4 +1,6 @@
 // The plan that's being worked on. Every change to it goes through this file.
+import storage
+import extra/undo
 import widgets/toasts
 import ./rules/farm
 import ./rules/geometry { Point }
@@ -6,7 +8,13 @@ import ./rules/plan { Letter, Plan, Refusal, Station }
 import ./rules/sight { Conditions, Range, Season }
 import ./rules/survey { Survey }
 
-var settled = first_draft()
+live saved = storage.slot("plan", first_draft(), on.outside_change: follow_other_tab())
+live settled = @saved.value
+
+var history = undo.History<Plan>.new()
+
+pub live can_undo = @history.can_undo()
+pub live can_redo = @history.can_redo()
 
 // A station in the middle of a drag. It isn't part of the settled plan until it's set down, so an
 // interrupted drag leaves nothing to clean up.
@@ -36,9 +44,9 @@ fn with_carried(take shown: Plan, station: Station?) -> Plan {
   moved
 }
 
-pub fn set_season(season: Season) { @settled.set_season(season) }
+pub fn set_season(season: Season) { @saved.change(it => it.set_season(season)) }
 
-pub fn set_range(range: Range) { @settled.set_range(range) }
+pub fn set_range(range: Range) { @saved.change(it => it.set_range(range)) }
 
 pub fn choose(letter: Letter?) { @chosen = letter }
 
@@ -90,7 +98,31 @@ pub fn clear() {
 
 fn settle(take next: Plan) {
   put_back()
-  @settled = next
+  if next == @settled { return }
+  @history.record(@settled)
+  @saved.set(next)
+}
+
+pub type Direction = back | forward
+
+// Undo and Redo bring back stations, and leave the season and the range as they're set now.
+pub fn step(direction: Direction) {
+  put_back()
+  var restored = copy @settled
+  match direction {
+    :back => @history.undo(edit restored)
+    :forward => @history.redo(edit restored)
+  }
+
+  restored.set_season(@conditions.season)
+  restored.set_range(@conditions.range)
+  @saved.set(restored)
+}
+
+// Undo would now erase the other tab's work.
+fn follow_other_tab() {
+  put_back()
+  @history.clear()
 }
 
 table explain(refusal: Refusal) -> Text {

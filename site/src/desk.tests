@@ -1,5 +1,7 @@
-import test_tabs { css }
-import ./helpers { click_map, draft, drag, open_page, point, start_drag, stations_on, text_of }
+import test_tabs { css, open_tab, wait }
+import ./helpers {
+  click_map, draft, drag, open_page, point, season_switch, start_drag, stations_on, text_of,
+}
 
 with test_tabs
 
@@ -75,7 +77,7 @@ test "a click on the pond says why it adds nothing" {
 test "on a zoomed map, stations still follow the pointer, and panning adds none" {
   tab = open_page()
   tab.click("Zoom in")
-  test_tabs.wait(1s)
+  wait(1s)
   drag(tab, (410, 320), (400, 440))
   drag(tab, (760, 420), (700, 300))
   expect stations_on(tab) == ["A 400 440"] + draft[1..]
@@ -103,8 +105,72 @@ test "an empty map says what to do, and it takes three stations to close a loop"
 }
 
 test "Add stops at Z, and says so" {
-  tab = test_tabs.open_tab("/")
+  tab = open_tab("/")
   for _ in 0..22 { tab.click("Add") }
   expect tab.is_visible("26 tripod setups")
   expect tab.count(css(".toast")) == 1 and tab.has_text(css(".toast"), "from A to Z")
+}
+
+test "a whole drag is one step to undo, and a press that moves nothing is none" {
+  tab = open_page()
+  click_map(tab, 410, 320)
+  expect tab.is_disabled("Undo")
+  start_drag(tab, (410, 320), (380, 400))
+  point(tab, 330, 440)
+  tab.pointer_up()
+  tab.press("ctrl+z")
+  expect stations_on(tab) == draft and tab.is_disabled("Undo")
+  tab.press("ctrl+shift+z")
+  expect stations_on(tab)[0] == "A 330 440" and tab.is_disabled("Redo")
+}
+
+test "deleting a station in the middle of its drag ends the drag" {
+  tab = open_page()
+  start_drag(tab, (410, 320), (380, 400))
+  tab.press("delete")
+  tab.pointer_up()
+  drag(tab, (660, 235), (600, 200))
+  expect stations_on(tab) == ["B 600 200"] + draft[2..]
+  for _ in 0..2 { tab.click("Undo") }
+  expect stations_on(tab) == draft
+}
+
+test "Undo brings back stations, and leaves the season and the range alone" {
+  tab = open_tab("/")
+  tab.click("Clear all")
+  tab.click(season_switch)
+  tab.type("Instrument range", "600")
+  tab.click("Undo")
+  expect stations_on(tab) == draft
+  expect tab.is_checked(season_switch) and text_of(tab, "output") == "600 ft"
+}
+
+test "the plan outlasts a reload" {
+  tab = open_tab("/")
+  tab.press_in("Station A", "down")
+  tab.click(season_switch)
+  tab.type("Instrument range", "600")
+  tab.reload()
+  expect stations_on(tab) == ["A 410 330"] + draft[1..]
+  expect tab.is_checked(season_switch) and text_of(tab, "output") == "600 ft"
+}
+
+test "the page still works when its storage is damaged and full" {
+  tab = open_tab("/")
+  tab.store(:local, "plan", "nonsense")
+  tab.reload()
+  tab.set_storage_full(true)
+  tab.press_in("Station A", "down")
+  tab.click(season_switch)
+  expect stations_on(tab) == ["A 410 330"] + draft[1..] and tab.is_checked(season_switch)
+}
+
+test "another tab's work survives this tab's drag and its Undo" {
+  (tab, other) = (open_page(), open_page())
+  tab.press_in("Station E", "up")
+  start_drag(tab, (410, 320), (330, 440))
+  other.press_in("Station A", "delete")
+  tab.pointer_up()
+  expect stations_on(tab) == draft[1..4] + ["E 545 645"]
+  expect stations_on(other) == stations_on(tab) and tab.is_disabled("Undo")
 }

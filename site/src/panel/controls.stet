@@ -43,6 +43,14 @@ pub view StationTools() {
         "Clear all"
       </button>
     </div>
+    <div class="buttons">
+      <button disabled={not desk.can_undo} on.click={desk.step(:back)}>
+        <Icon name={icons.undo_2}/>"Undo"
+      </button>
+      <button disabled={not desk.can_redo} on.click={desk.step(:forward)}>
+        <Icon name={icons.redo_2}/>"Redo"
+      </button>
+    </div>
   </section>
 }
 
