@@ -2,6 +2,7 @@
 import widgets/shortcuts { Command }
 import widgets/toasts
 import ./desk
+import ./map/annotations { NoteList }
 import ./map/lines { LineKey }
 import ./map/map { FarmMap }
 import ./panel/controls { RangeSlider, SeasonSwitch, StationTools }
@@ -32,7 +33,7 @@ view Page() {
     </hgroup>
     <div class="spread">
       <figure><FarmMap/><figcaption><LineKey/></figcaption></figure>
-      <aside><SeasonSwitch/><RangeSlider/><StationTools/></aside>
+      <aside><SeasonSwitch/><RangeSlider/><StationTools/><NoteList notes={desk.map_notes}/></aside>
     </div>
     <toasts.ToastList/>
   </main>

@@ -1,5 +1,7 @@
 import test_tabs { css, open_tab }
-import ./helpers { draft, path_of, place_of, season_switch, stations_on, text_of }
+import ./helpers {
+  click_map, draft, drag, open_page, path_of, place_of, season_switch, stations_on, text_of,
+}
 
 with test_tabs
 
@@ -51,4 +53,41 @@ test "a shorter range loses the longest shots first" {
     == "The loop of 5 stations is open, because legs B–C, C–D and E–A can’t be shot."
   tab.type("Instrument range", "200")
   expect text_of(tab, ".deck") == "The loop of 5 stations is open, because 5 legs can’t be shot."
+}
+
+test "the notes say what's wrong, and what summer will spoil" {
+  tab = open_tab("/")
+  expect tab.texts(css(".note-list li")) == [
+    "Corner 1 is unseen. The hay barn hides it from station A.",
+    "Corner 8 is unseen. The yew hedge hides it from station A.",
+    "Leg E–A is blocked. It strikes the farmhouse 104 ft out from E.",
+    "Corner 3 won’t last. It’s seen only through bare branches.",
+  ]
+  expect tab.count(css("#map .note")) == 4
+  expect text_of(tab, ".note.warning text")
+    == "Corner 3 won’t last | It’s seen only through | bare branches."
+
+  tab.type("Instrument range", "310")
+  expect tab.is_visible("Corner 7 is unseen. It’s out of range, 386 ft from station E.")
+  expect tab.is_visible("Leg B–C is too long. At 314 ft, it’s beyond the instrument’s range.")
+}
+
+test "a station in the woodlot works in winter, and stays there blind in summer" {
+  tab = open_page()
+  drag(tab, (660, 235), (780, 220))
+  expect tab.is_visible("Leg A–B won’t last. In summer the woodlot will cut it here.")
+  tab.click(season_switch)
+  expect stations_on(tab)[1] == "B 780 220"
+  expect tab.is_visible("Leg B–C is blocked. Station B is under the leaves of the woodlot.")
+  expect tab.count(css(".warning")) == 0
+}
+
+test "a station that the notes call spare really can go" {
+  tab = open_page()
+  drag(tab, (410, 320), (330, 440))
+  expect text_of(tab, "li.tip") == ""
+  click_map(tab, 420, 570)
+  expect text_of(tab, "li.tip") == "Station F can go. The plan still works in winter without it."
+  tab.click("Remove F")
+  expect text_of(tab, "h1") == "Every corner is seen in winter, from 5 setups"
 }

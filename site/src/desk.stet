@@ -7,6 +7,7 @@ import ./rules/geometry { Point }
 import ./rules/plan { Letter, Plan, Refusal, Station }
 import ./rules/sight { Conditions, Range, Season }
 import ./rules/survey { Survey }
+import ./words/notes { notes_on }
 
 live saved = storage.slot("plan", first_draft(), on.outside_change: follow_other_tab())
 live settled = @saved.value
@@ -25,6 +26,8 @@ var chosen: Letter? = none
 pub live current = with_carried(@settled, @carried)
 pub live conditions = @current.conditions
 pub live findings = Survey(@current.stations, @conditions)
+pub live in_summer = @findings.in_season(:summer)
+pub live map_notes = notes_on(@findings, @in_summer)
 pub live chosen_station = if @chosen is some(letter) { @current.find(letter) } else { none }
 
 // The page opens on a plan that nearly works, so that there's something to mend.

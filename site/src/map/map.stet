@@ -2,6 +2,8 @@
 import extra/zoomable { Zoom, Zoomable }
 import ../desk
 import ../rules/farm
+import ./annotations { Annotations }
+import ./note_layout { lay_out }
 import ./ground { Ground, PlaceNames }
 import ./lines { SightLines }
 import ./markers { CornerMarker, StationMarker }
@@ -33,6 +35,7 @@ view Layers() {
     <Ground/>
     <PlaceNames/>
     <SightLines survey={desk.findings}/>
+    <Annotations placed={lay_out(desk.map_notes, desk.findings)}/>
     for coverage in desk.findings.corners key coverage.corner.number {
       <CornerMarker coverage={coverage}/>
     }

@@ -37,6 +37,12 @@ pub fn Line.length(self) -> F64 { F64(@squared_length()).sqrt() }
 // This rounds up, so that a line that's just out of range never reads as being within it.
 pub fn Line.feet(self) -> Int { @length().ceil().to_int() else panic("a length is finite") }
 
+// The line's direction, in degrees clockwise from north, from 0 up to 360.
+pub fn Line.azimuth(self) -> F64 {
+  degrees = F64(@to.x - @from.x).atan2(F64(@from.y - @to.y)).to_degrees()
+  if degrees < 0.0 { degrees + 360.0 } else { degrees }
+}
+
 pub fn Line.at(self, share: Fraction) -> Point {
   along = F64(share.part) / F64(share.whole)
   Point.nearest(

@@ -2,7 +2,7 @@
 import ./farm { Corner }
 import ./geometry { Line, Point }
 import ./plan { Station }
-import ./sight { Conditions, Sight, can_see }
+import ./sight { Conditions, Season, Sight, can_see }
 
 // What a station finds when it aims at something.
 pub data Shot { station: Station, line: Line, sight: Sight }
@@ -77,6 +77,19 @@ pub fn Survey.is_complete(self) -> Bool {
       and every corner in farm.corners { is_seen(corner, @stations, @conditions) })
 
   @is_closed and @corners.all(it => it.is_covered())
+}
+
+pub fn Survey.in_season(self, season: Season) -> Survey {
+  claim result.stations == @stations
+
+  Survey(@stations, Conditions { ..@conditions, season })
+}
+
+// A station without which the plan would be complete.
+pub fn Survey.spare_station(self) -> Station? {
+  @stations.first_where(
+    spare => Survey(@stations.filter(it => it != spare), @conditions).is_complete()
+  )
 }
 
 fn shoot_leg(from: Station, to: Station, conditions: Conditions) -> Leg {

@@ -1,5 +1,5 @@
 import ./plan { Plan }
-import ./sight { Range, Season }
+import ./sight { Range }
 
 pub fn survey_of(points: [Point], season: Season = :winter, range: Range = 500) -> Survey {
   conditions = Conditions { season, range }

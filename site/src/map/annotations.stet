@@ -1,0 +1,52 @@
+// The notes, as they're printed on the map or listed under it.
+import ../rules/geometry { Line, Point }
+import ../words/notes { Note }
+import ./note_layout { Placed, line_height, padding }
+
+// An arrow stops this many feet short of its target, to clear the marker there.
+const standoff = 17.0
+
+pub view Annotations(placed: [Placed]) {
+  <g class="annotations" aria-hidden="true">
+    <marker id="arrowhead" viewBox="-9 -5 10 10" markerWidth="9" markerHeight="9" orient="auto">
+      <path class="arrow" d="M-7-3.5 0 0-7 3.5"/>
+    </marker>
+    for it in placed key it.note.title { <Annotation placed={it}/> }
+  </g>
+}
+
+view Annotation(placed: Placed) {
+  (note, area) = (placed.note, placed.area)
+  (x, y) = (area.left + padding + 2, area.top + padding + 14)
+
+  <g class="note {note.tone.name}">
+    <path class="arrow leader" d={swoop(area.leader_to(note.target))}/>
+    <rect
+      x={area.left}
+      y={area.top}
+      width={area.right - area.left}
+      height={area.bottom - area.top}
+    />
+    <text class="title" x={x} y={y}>{note.title}</text>
+    for i, line in placed.lines key i {
+      <text x={x} y={y + (i + 1) * line_height}>{line}</text>
+    }
+  </g>
+}
+
+// This is for screen readers, and for a screen that's too small to read the map's own notes.
+pub view NoteList(notes: [Note]) {
+  <ul class="note-list" aria-label="Notes on the map">
+    for note in notes {
+      <li class={note.tone.name}><b>"{note.title}."</b>" {note.body}"</li>
+    }
+  </ul>
+}
+
+// A path that bows to one side, as if it were drawn by hand.
+fn swoop(leader: Line) -> Text {
+  (from, to, middle) = (leader.from, leader.to, leader.middle())
+  bend = Point(middle.x + (to.y - from.y) / 4, middle.y - (to.x - from.x) / 4)
+  end = to.toward(Line(to, bend).azimuth(), standoff)
+  "M{from.x} {from.y}Q{bend.x} {bend.y} {end.x} {end.y}"
+}
