@@ -4,7 +4,7 @@ import widgets/toasts
 import ./desk
 import ./map/annotations { NoteList }
 import ./map/lines { LineKey }
-import ./map/map { FarmMap }
+import ./map/map { FarmMap, ViewCaption }
 import ./panel/controls { RangeSlider, SeasonSwitch, StationTools }
 import ./words/summary { deck, headline }
 
@@ -21,7 +21,7 @@ view Page() {
     on.keydown={if @listener.press(event, commands) is some(direction) { desk.step(direction) }}
     on.keydown.escape={
       desk.put_back()
-      desk.choose(none)
+      desk.choose(:nothing)
     }
   >
     <p class="masthead">
@@ -32,7 +32,7 @@ view Page() {
       <p class="deck" class.open={not desk.findings.is_closed}>{deck(desk.findings)}</p>
     </hgroup>
     <div class="spread">
-      <figure><FarmMap/><figcaption><LineKey/></figcaption></figure>
+      <figure><FarmMap/><figcaption><LineKey/><ViewCaption/></figcaption></figure>
       <aside><SeasonSwitch/><RangeSlider/><StationTools/><NoteList notes={desk.map_notes}/></aside>
     </div>
     <toasts.ToastList/>

@@ -91,3 +91,29 @@ test "a station that the notes call spare really can go" {
   tab.click("Remove F")
   expect text_of(tab, "h1") == "Every corner is seen in winter, from 5 setups"
 }
+
+test "choosing a corner lights the ground that sees it, and adds no station" {
+  tab = open_page()
+  click_map(tab, 130, 130)
+  expect tab.has_text(css(".view-caption"), "A station on the bright ground can see corner 1.")
+  expect tab.count(css(".reach[cx='130'][cy='130'][r='400']")) == 1
+
+  // Due east the cedar hedge ends the view, and due south the yew hedge does.
+  lit = tab.attribute(css(".lit"), "points") else ""
+  expect lit.starts_with("130,-270 ") and lit.contains(" 440,130 ") and lit.contains(" 130,334 ")
+
+  click_map(tab, 130, 130)
+  expect tab.count(css(".spotlight")) == 0 and stations_on(tab) == draft
+}
+
+test "a station's light follows it, until it's hidden or the station is undone" {
+  tab = open_tab("/")
+  tab.press_in("Station B", "left")
+  expect tab.count(css(".reach[cx='650'][cy='235']")) == 1
+  tab.click("Hide shading")
+  expect tab.count(css(".spotlight")) == 0
+  tab.click("Add")
+  expect tab.has_text(css(".view-caption"), "Station F can see the bright ground.")
+  tab.click("Undo")
+  expect tab.count(css(".spotlight")) == 0 and tab.is_disabled("Remove")
+}

@@ -2,7 +2,7 @@
 import storage
 import extra/undo
 import widgets/toasts
-import ./rules/farm
+import ./rules/farm { Corner }
 import ./rules/geometry { Point }
 import ./rules/plan { Letter, Plan, Refusal, Station }
 import ./rules/sight { Conditions, Range, Season }
@@ -21,14 +21,17 @@ pub live can_redo = @history.can_redo()
 // interrupted drag leaves nothing to clean up.
 pub var carried: Station? = none
 
-var chosen: Letter? = none
+pub type Choice = nothing | station(Letter) | corner(Corner)
+
+pub var chosen = Choice.nothing
 
 pub live current = with_carried(@settled, @carried)
 pub live conditions = @current.conditions
 pub live findings = Survey(@current.stations, @conditions)
 pub live in_summer = @findings.in_season(:summer)
 pub live map_notes = notes_on(@findings, @in_summer)
-pub live chosen_station = if @chosen is some(letter) { @current.find(letter) } else { none }
+pub live chosen_station = if @chosen is :station(letter) { @current.find(letter) } else { none }
+pub live viewpoint = if @chosen is :corner(corner) { some(corner.at) } else { @chosen_station?.at }
 
 // The page opens on a plan that nearly works, so that there's something to mend.
 fn first_draft() -> Plan {
@@ -51,7 +54,7 @@ pub fn set_season(season: Season) { @saved.change(it => it.set_season(season)) }
 
 pub fn set_range(range: Range) { @saved.change(it => it.set_range(range)) }
 
-pub fn choose(letter: Letter?) { @chosen = letter }
+pub fn choose(choice: Choice) { @chosen = choice }
 
 pub fn pick_up(letter: Letter) { @carried = @settled.find(letter) }
 
@@ -69,7 +72,7 @@ pub fn put_back() { @carried = none }
 
 pub fn nudge(letter: Letter, east: Int, south: Int) {
   station = @settled.find(letter) else return
-  choose(letter)
+  choose(:station(letter))
   var next = @settled
   next.move(letter, Point(station.at.x + east, station.at.y + south)) catch _ { return }
   settle(next)
@@ -83,7 +86,7 @@ pub fn add_station(point: Point) -> ignorable Letter? {
   }
 
   settle(next)
-  choose(letter)
+  choose(:station(letter))
   letter
 }
 
@@ -91,12 +94,12 @@ pub fn remove_station(letter: Letter) {
   var next = @settled
   next.remove(letter)
   settle(next)
-  choose(none)
+  choose(:nothing)
 }
 
 pub fn clear() {
   settle(Plan(@conditions))
-  choose(none)
+  choose(:nothing)
 }
 
 fn settle(take next: Plan) {

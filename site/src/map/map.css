@@ -8,3 +8,6 @@
 @media (max-width: 44rem) {
   #map { --mark: calc(2.4 / var(--zoom)) }
 }
+
+.view-caption { margin: 0.15rem 0 0; font: italic 0.9rem / 1.3 var(--font-heading) }
+.view-caption button { font: inherit; text-decoration: underline }

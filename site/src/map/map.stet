@@ -8,6 +8,7 @@ import ./ground { Ground, PlaceNames }
 import ./lines { SightLines }
 import ./markers { CornerMarker, StationMarker }
 import ./pointer
+import ./spotlight { Spotlight }
 
 pub view FarmMap() {
   var zoom = Zoom.new()
@@ -33,6 +34,7 @@ view Layers() {
     on.pointerdown={pointer.press_ground(event)}
   >
     <Ground/>
+    if desk.viewpoint is some(eye) { <Spotlight eye={eye} conditions={desk.conditions}/> }
     <PlaceNames/>
     <SightLines survey={desk.findings}/>
     <Annotations placed={lay_out(desk.map_notes, desk.findings)}/>
@@ -41,4 +43,19 @@ view Layers() {
     }
     for station in desk.current.stations { <StationMarker station={station}/> }
   </svg>
+}
+
+pub view ViewCaption() {
+  <p class="view-caption">
+    if desk.chosen is :corner(corner) {
+      "A station on the bright ground can see corner {corner.number}. "
+    } else if desk.chosen_station is some(station) {
+      "Station {station.name()} can see the bright ground. "
+    } else {
+      "Click a numbered corner to light up the ground that it can be seen from."
+    }
+    if desk.viewpoint is not none {
+      <button class="link" on.click={desk.choose(:nothing)}>"Hide shading"</button>
+    }
+  </p>
 }

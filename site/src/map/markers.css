@@ -11,5 +11,6 @@ text { font-size: 15px; font-weight: 700; fill: var(--paper); text-anchor: middl
 .head { fill: var(--ink); stroke: var(--paper); stroke-width: 2 }
 
 .station { cursor: var(--station-cursor, grab); outline: none }
-.station:hover .ring, .chosen .ring { fill: #fff; fill-opacity: 0.55; stroke: var(--ink); stroke-width: 1.5 }
-:focus-visible .ring { stroke: var(--shot); stroke-width: 3 }
+.corner { cursor: pointer; outline: none }
+.symbol:hover .ring, .chosen .ring { fill: #fff; fill-opacity: 0.55; stroke: var(--ink); stroke-width: 1.5 }
+:is(.station, .corner):focus-visible .ring { stroke: var(--shot); stroke-width: 3 }

@@ -6,11 +6,25 @@ import ./pointer
 
 pub view CornerMarker(coverage: Coverage) {
   live corner = coverage.corner
+  live is_chosen = desk.chosen == :corner(@corner)
+
+  fn toggle() {
+    desk.choose(if @is_chosen { :nothing } else { :corner(@corner) })
+  }
 
   <g
     class="corner"
     class.unseen={not coverage.is_covered()}
     transform="translate({@corner.at.x} {@corner.at.y})"
+    class.chosen={@is_chosen}
+    role="button"
+    tabindex="0"
+    aria-label="Corner {@corner.number}"
+    aria-pressed={@is_chosen}
+    on.pointerdown={event.stop_propagation()}
+    on.click={toggle()}
+    on.keydown.enter={toggle()}
+    on.keydown.space.prevent={toggle()}
   >
     <g class="symbol">
       <circle class="ring" r="21"/>
@@ -29,7 +43,7 @@ pub view StationMarker(station: Station) {
       "ArrowRight" => desk.nudge(station.letter, step, 0)
       "ArrowUp" => desk.nudge(station.letter, 0, -step)
       "ArrowDown" => desk.nudge(station.letter, 0, step)
-      "Enter" | " " => desk.choose(station.letter)
+      "Enter" | " " => desk.choose(:station(station.letter))
       "Delete" | "Backspace" => desk.remove_station(station.letter)
       else => return
     }

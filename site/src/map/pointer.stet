@@ -21,7 +21,7 @@ pub fn press_station(station: Station, event: PointerEvent) {
   at = point_under(event)
   @grip = Grip { pointer: event.id, east: station.at.x - at.x, south: station.at.y - at.y }
   desk.pick_up(station.letter)
-  desk.choose(station.letter)
+  desk.choose(:station(station.letter))
 }
 
 pub fn press_ground(event: PointerEvent) {
