@@ -1,0 +1,95 @@
+// Looks for a complete plan with few stations. It only tries a grid, so a person may do better.
+import ./farm
+import ./geometry { Line, Point }
+import ./plan { Plan }
+import ./sight { Conditions }
+import ./spots { Spot, legs_to_see, scout }
+import ./survey { Survey, all_see_neighbors, is_seen }
+
+const corner_count = farm.corners.size
+const all_corners = (1 << corner_count) - 1
+
+// More starts take longer, and seldom save a station.
+const start_count = 16
+
+pub fn fewest_setups(conditions: Conditions) -> Plan? {
+  claim if result is some(found) {
+    found.stations.size >= 3
+      and all_see_neighbors(found.stations, conditions)
+      and every corner in farm.corners { is_seen(corner, found.stations, conditions) }
+  }
+
+  // The search only proposes. The rules that judge a person's plan have the last word.
+  found = Plan.through(try shortest_loop(conditions), conditions) catch _ { return none }
+  if Survey(found.stations, conditions).is_complete() { found } else { none }
+}
+
+// `legs_to_corner` has a row for each corner, and in it a count for each spot.
+data Terrain { spots: List<Spot>, legs_to_corner: List<List<Int>>, range: Int }
+
+// `dead_ends` has, for a spot and the corners seen so far, the most legs that were too few.
+data Walk { route: List<Int>, dead_ends: List<u8> }
+
+fn shortest_loop(conditions: Conditions) -> List<Point>? {
+  grid = scout(conditions)
+  legs_to_corner = List.filled_by(corner_count, corner => legs_to_see(grid, corner))
+  terrain = Terrain { spots: grid, legs_to_corner, range: conditions.range }
+  starts = terrain.starts()
+  for size in 3..=plan.max_stations {
+    for start in starts {
+      var walk = Walk {
+        route: [start],
+        dead_ends: List.filled(terrain.spots.size << corner_count, u8(0)),
+      }
+
+      if walk.finish(terrain, terrain.spots[start].corners, size) {
+        return walk.route.map(i => terrain.spots[i].at)
+      }
+    }
+  }
+
+  none
+}
+
+// Every plan has a station that sees the best hidden corner, most likely toward the farm's middle.
+fn Terrain.starts(self) -> List<Int> {
+  everywhere: List<Int> = List.filled_by(@spots.size, i => i)
+  viewers = List.filled_by(corner_count, corner => everywhere.filter(i => @spots[i].sees(corner)))
+  fewest = viewers.min_by(it => it.size) else return []
+  middle = Point(farm.width / 2, farm.height / 2)
+  var starts = fewest.sorted_by(i => Line(@spots[i].at, middle).squared_length())
+  starts.truncate(start_count)
+  starts
+}
+
+// Extends the route so that it sees the other corners and closes in exactly `legs_left` more legs.
+// If it can't, it returns false and leaves the route as it was.
+fn Walk.finish(edit self, terrain: Terrain, seen: Int, legs_left: Int) -> Bool {
+  (home, here) = (@route[0], @route[@route.size - 1])
+  if legs_left == 1 {
+    return seen == all_corners and terrain.spots[here].neighbors.has(home)
+  }
+
+  for next in terrain.spots[here].neighbors {
+    seen_next = seen | terrain.spots[next].corners
+    state = (next << corner_count) | seen_next
+    if @dead_ends[state] >= legs_left or @route.has(next) { continue }
+    @dead_ends[state] = u8(legs_left)
+    if not terrain.might_close(next, home, seen_next, legs_left - 1) { continue }
+
+    @route.push(next)
+    if @finish(terrain, seen_next, legs_left - 1) { return true }
+    @route.pop()
+  }
+
+  false
+}
+
+// Whether there are enough legs to get home, and to pass each unseen corner taken by itself.
+fn Terrain.might_close(self, here: Int, home: Int, seen: Int, legs_left: Int) -> Bool {
+  for corner, legs in @legs_to_corner {
+    if seen & (1 << corner) == 0 and legs[here] + legs[home] > legs_left { return false }
+  }
+
+  Line(@spots[here].at, @spots[home].at).feet() <= legs_left * @range
+}
