@@ -6,6 +6,7 @@ import ./map/annotations { NoteList }
 import ./map/lines { LineKey }
 import ./map/map { FarmMap, ViewCaption }
 import ./panel/controls { RangeSlider, SeasonSwitch, StationTools }
+import ./panel/suggestions { Suggestions }
 import ./words/summary { deck, headline }
 
 const commands = [
@@ -33,7 +34,13 @@ view Page() {
     </hgroup>
     <div class="spread">
       <figure><FarmMap/><figcaption><LineKey/><ViewCaption/></figcaption></figure>
-      <aside><SeasonSwitch/><RangeSlider/><StationTools/><NoteList notes={desk.map_notes}/></aside>
+      <aside>
+        <SeasonSwitch/>
+        <RangeSlider/>
+        <StationTools/>
+        <NoteList notes={desk.map_notes}/>
+        <Suggestions/>
+      </aside>
     </div>
     <toasts.ToastList/>
   </main>

@@ -97,15 +97,16 @@ pub fn remove_station(letter: Letter) {
   choose(:nothing)
 }
 
-pub fn clear() {
-  settle(Plan(@conditions))
+pub fn clear() { start_from(Plan(@conditions)) }
+
+pub fn start_from(other: Plan) {
+  settle(other)
   choose(:nothing)
 }
 
 fn settle(take next: Plan) {
   put_back()
-  if next == @settled { return }
-  @history.record(@settled)
+  if next.stations != @settled.stations { @history.record(@settled) }
   @saved.set(next)
 }
 

@@ -1,0 +1,48 @@
+// The fewest setups that the search can find, as a score to match or a plan to borrow.
+import worker
+import ../desk
+import ../rules/plan { Plan }
+import ../rules/search { fewest_setups }
+import ../rules/sight { Conditions, Range, Season }
+
+pub view Suggestions() {
+  <section class="suggestions">
+    <h2>"How few would do?"</h2>
+    // The key starts the search over, so that a plan for another range is never on offer.
+    <Search key={desk.conditions.range} range={desk.conditions.range}/>
+  </section>
+}
+
+view Search(range: Range) {
+  var found: List<Plan>? = none
+
+  task search {
+    // This waits for the slider to come to rest.
+    await sleep(300ms)
+    reach = range
+    @found = await worker.run(() => plans_for(reach)) else plans_for(reach)
+  }
+
+  match @found {
+    none => <p>"Trying tripods all over the farm…"</p>
+    some([]) => <p>"The search found no plan at this range."</p>
+    some(plans) => {
+      counts = plans.map(it => "{it.stations.size} in {it.conditions.season.name}").join(" and ")
+      <p>
+        "At this range, a quick search gets by with " <b>{counts}</b>
+        ". It doesn’t try every spot, so you may beat it."
+      </p>
+      <div class="buttons">
+        for suggestion in plans key suggestion.conditions.season {
+          <button on.click={desk.start_from(suggestion)}>
+            "Use {suggestion.conditions.season.name} plan"
+          </button>
+        }
+      </div>
+    }
+  }
+}
+
+fn plans_for(range: Range) -> List<Plan> {
+  Season.all.filter_map(season => fewest_setups(Conditions { season, range }))
+}
