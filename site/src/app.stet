@@ -6,6 +6,7 @@ import ./map/annotations { NoteList }
 import ./map/lines { LineKey }
 import ./map/map { FarmMap, ViewCaption }
 import ./panel/controls { RangeSlider, SeasonSwitch, StationTools }
+import ./panel/delay { DelayCheck }
 import ./panel/suggestions { Suggestions }
 import ./words/summary { deck, headline }
 
@@ -39,6 +40,7 @@ view Page() {
         <RangeSlider/>
         <StationTools/>
         <NoteList notes={desk.map_notes}/>
+        <DelayCheck/>
         <Suggestions/>
       </aside>
     </div>

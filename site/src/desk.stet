@@ -28,6 +28,7 @@ pub var chosen = Choice.nothing
 pub live current = with_carried(@settled, @carried)
 pub live conditions = @current.conditions
 pub live findings = Survey(@current.stations, @conditions)
+pub live in_winter = @findings.in_season(:winter)
 pub live in_summer = @findings.in_season(:summer)
 pub live map_notes = notes_on(@findings, @in_summer)
 pub live chosen_station = if @chosen is :station(letter) { @current.find(letter) } else { none }

@@ -85,6 +85,14 @@ pub fn Survey.in_season(self, season: Season) -> Survey {
   Survey(@stations, Conditions { ..@conditions, season })
 }
 
+pub fn Survey.corners_lost_since(self, earlier: Survey) -> List<Coverage> {
+  @unseen().filter(lost => earlier.corners.any(it => it.corner == lost.corner and it.is_covered()))
+}
+
+pub fn Survey.legs_lost_since(self, earlier: Survey) -> List<Leg> {
+  @broken_legs().filter(lost => earlier.legs.any(it => it.to == lost.to and it.shot.is_clear()))
+}
+
 // A station without which the plan would be complete.
 pub fn Survey.spare_station(self) -> Station? {
   @stations.first_where(

@@ -12,7 +12,8 @@ pub data Note { key title: Text, body: Text, target: Point, tone: Tone }
 pub fn notes_on(survey: Survey, delayed: Survey) -> List<Note> {
   survey.unseen().filter_map(unseen_corner)
     + survey.broken_legs().map(broken_leg)
-    + leaf_warnings(survey, delayed)
+    + delayed.corners_lost_since(survey).map(doomed_corner)
+    + delayed.legs_lost_since(survey).filter_map(doomed_leg)
     + spare_station(survey)
 }
 
@@ -55,30 +56,21 @@ fn broken_leg(leg: Leg) -> Note {
   Note { title: "Leg {leg.name()} is blocked", body, target, tone: :fault }
 }
 
-fn leaf_warnings(survey: Survey, delayed: Survey) -> List<Note> {
-  var warnings = List<Note>()
-  for i, coverage in survey.corners {
-    if not coverage.is_covered() or delayed.corners[i].is_covered() { continue }
-    warnings.push(Note {
-      title: "Corner {coverage.corner.number} won’t last",
-      body: "It’s seen only through bare branches.",
-      target: coverage.corner.at,
-      tone: :warning,
-    })
+fn doomed_corner(coverage: Coverage) -> Note {
+  title = "Corner {coverage.corner.number} won’t last"
+  Note {
+    title,
+    body: "It’s seen only through bare branches.",
+    target: coverage.corner.at,
+    tone: :warning,
   }
+}
 
-  for i, leg in delayed.legs {
-    if survey.legs[i].shot.is_clear() and leg.shot.sight is :blocked(strike) {
-      warnings.push(Note {
-        title: "Leg {leg.name()} won’t last",
-        body: "In summer the {culprit(strike)} will cut it here.",
-        target: leg.shot.line.at(strike.share),
-        tone: :warning,
-      })
-    }
-  }
-
-  warnings
+fn doomed_leg(leg: Leg) -> Note? {
+  :blocked(strike) = leg.shot.sight else return none
+  title = "Leg {leg.name()} won’t last"
+  body = "In summer the {culprit(strike)} will cut it here."
+  Note { title, body, target: leg.shot.line.at(strike.share), tone: :warning }
 }
 
 // Only one is named, since two that could each be spared may not both be.

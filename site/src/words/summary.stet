@@ -31,6 +31,29 @@ pub fn deck(survey: Survey) -> Text {
   "The loop of {count} stations is open, because {name_legs(broken)} can’t be shot."
 }
 
+pub fn delay_verdict(winter: Survey, summer: Survey) -> Text {
+  if summer.is_complete() { return "Yes. It works with the leaves on or off." }
+
+  (corners, legs) = (summer.corners_lost_since(winter), summer.legs_lost_since(winter))
+  var losses = List<Text>()
+  if not corners.is_empty() { losses.push(name_corners(corners)) }
+  if not legs.is_empty() { losses.push(name_legs(legs)) }
+
+  if losses.is_empty() { return "It doesn’t work in either season yet." }
+  lost = losses.join(", along with ")
+  if winter.is_complete() { return "No. It works in winter, but summer takes {lost}." }
+  "It doesn’t work in winter yet, and summer also takes {lost}."
+}
+
+pub fn tally(survey: Survey) -> Text {
+  covered = survey.corners.count(it => it.is_covered())
+  "{covered} of {survey.corners.size} corners, loop {if survey.is_closed { "closed" } else { "open" }}"
+}
+
+fn name_corners(corners: [Coverage]) -> Text {
+  "{if corners.size == 1 { "corner" } else { "corners" }} {numbers(corners)}"
+}
+
 fn numbers(corners: [Coverage]) -> Text { listed(corners.map(it => "{it.corner.number}")) }
 
 fn name_legs(legs: [Leg]) -> Text {
