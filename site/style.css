@@ -80,3 +80,9 @@ h2 { margin: 0; font: 700 1.15rem / 1.2 var(--font-heading) }
   h1, .deck { min-height: 2lh }
   h1 { font-size: min(1.6rem, 5.6vw) }
 }
+
+@media print {
+  html, body { background: none }
+  .spread { display: block }
+  aside, .view-caption, .zoomable-buttons { display: none }
+}

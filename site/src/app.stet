@@ -2,6 +2,7 @@
 import widgets/shortcuts { Command }
 import widgets/toasts
 import ./desk
+import ./field_book { FieldBook }
 import ./map/annotations { NoteList }
 import ./map/lines { LineKey }
 import ./map/map { FarmMap, ViewCaption }
@@ -44,6 +45,7 @@ view Page() {
         <Suggestions/>
       </aside>
     </div>
+    <FieldBook/>
     <toasts.ToastList/>
   </main>
 }

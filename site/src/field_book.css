@@ -1,0 +1,22 @@
+.field-book { display: grid; grid-template-columns: repeat(auto-fit, minmax(min(30rem, 100%), 1fr)); gap: 0.9rem 2.5rem; margin-top: 1.5rem; padding-top: 0.75rem; border-top: 3px double var(--ink) }
+header, .method { grid-column: 1 / -1 }
+header { display: flex; justify-content: space-between; align-items: center }
+header h2 { font-size: 1.5rem }
+h3 { margin: 0; padding-bottom: 0.4rem; border-bottom: 1px solid var(--ink); font: 700 0.75rem var(--font-sans); letter-spacing: 0.08em; text-transform: uppercase }
+
+/* The cells are tight and may wrap, so that a phone has room for both seasons. */
+.field-book { --background: var(--paper); --card: var(--paper) }
+.field-book :global(td) { height: auto; padding-block: 0.4rem; white-space: normal }
+
+@media (max-width: 44rem) {
+  .field-book :global(:is(th, td)) { padding-inline: 0.25rem; font-size: 0.78rem }
+  .field-book :global(th svg) { display: none }
+}
+
+.fault { font-weight: 700; color: var(--fault) }
+.method { max-width: 48rem; margin: 0; font-size: 0.8rem; color: var(--faint-ink) }
+
+@media print {
+  button { display: none }
+  .corners, .legs { break-inside: avoid }
+}

@@ -1,0 +1,77 @@
+// Every shot in the plan, as tables to take into the field.
+import icons { Icon }
+import extra/data_table { Column, column }
+import ./desk
+import ./words/entries { CornerEntry, Finding, LegEntry, corner_entries, leg_entries }
+
+const season_columns: List<Column> = [
+  column("winter.text", "Winter"), column("summer.text", "Summer"),
+]
+
+pub view FieldBook() {
+  <section class="field-book">
+    <header>
+      <h2>"The field book"</h2>
+      <button on.click={Window.print()}><Icon name={icons.printer}/>"Print for the crew"</button>
+    </header>
+    <CornerTable rows={corner_entries(desk.in_winter, desk.in_summer)}/>
+    <LegTable rows={leg_entries(desk.in_winter, desk.in_summer)}/>
+    <p class="method">
+      "Buildings and evergreen hedges block a line all year, and the other trees only in summer. "
+      "A line that grazes one is blocked. The slope of the ground hides nothing. "
+      "Distances are rounded up to the foot. The farm is made up."
+    </p>
+  </section>
+}
+
+view CornerTable(rows: List<CornerEntry>) {
+  live columns = [column("number", "Corner"), column("monument", "Monument")] + season_columns
+  live table = data_table.table(rows, row => "{row.number}", @columns)
+
+  <div class="corners">
+    <h3>"Boundary corners"</h3>
+    <data_table.Table table={@table} label="Boundary corners" cards={false}>
+      view cell(row, field) {
+        match field {
+          "winter.text" => <Found finding={row.winter}/>
+          "summer.text" => <Found finding={row.summer}/>
+          else => "{@table.cell_text(row, field)}"
+        }
+      }
+    </data_table.Table>
+  </div>
+}
+
+view LegTable(rows: List<LegEntry>) {
+  // One page has room for the longest loop.
+  var query = data_table.Query { page_size: 50 }
+
+  live columns = [
+    column("name", "Leg"),
+    column("bearing", "Bearing", sortable: false),
+    column("feet", "Feet"),
+  ] + season_columns
+  live table = data_table.table(rows, row => row.name, @columns, @query, on.query: @query = value)
+
+  <div class="legs">
+    <h3>"Legs of the loop, {rows.sum(row => row.feet).with_commas()} ft in all"</h3>
+    <data_table.Table
+      table={@table}
+      label="Legs of the loop"
+      empty="It takes two stations to make a leg."
+      cards={false}
+    >
+      view cell(row, field) {
+        match field {
+          "winter.text" => <Found finding={row.winter}/>
+          "summer.text" => <Found finding={row.summer}/>
+          else => "{@table.cell_text(row, field)}"
+        }
+      }
+    </data_table.Table>
+  </div>
+}
+
+view Found(finding: Finding) {
+  <span class.fault={finding.is_fault}>{finding.text}</span>
+}
