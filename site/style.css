@@ -40,7 +40,8 @@
 
 html, body { background: var(--paper) }
 
-main { max-width: 88rem; margin: 0 auto; padding: 0.75rem clamp(0.75rem, 2.5vw, 2rem) 3rem; color: var(--ink); background: none }
+/* A short window gets a narrower page, so that the headline and the whole map show together. */
+main { max-width: clamp(70rem, 150vh + 6rem, 100rem); margin: 0 auto; padding: 0.75rem clamp(0.75rem, 2.5vw, 2rem) 3rem; color: var(--ink); background: none }
 
 .masthead {
   display: flex;
@@ -57,7 +58,7 @@ main { max-width: 88rem; margin: 0 auto; padding: 0.75rem clamp(0.75rem, 2.5vw, 
 
 /* These keep room for their longest wording, so that the map never shifts under a drag. */
 hgroup { display: block; margin: 0.9rem 0 }
-h1 { margin: 0; font: 700 clamp(1.4rem, 3.1vw, 2.6rem) / 1.15 var(--font-heading); letter-spacing: -0.01em }
+h1 { margin: 0; font: 700 clamp(1.4rem, min(3.1vw, 5vh), 2.6rem) / 1.15 var(--font-heading); letter-spacing: -0.01em }
 .deck { margin: 0.25rem 0 0; font: clamp(0.95rem, 1.7vw, 1.2rem) / 1.3 var(--font-heading); color: var(--faint-ink) }
 .deck.open { color: var(--fault) }
 
@@ -74,11 +75,14 @@ h2 { margin: 0; font: 700 1.15rem / 1.2 var(--font-heading) }
 
 @media (max-width: 60rem) {
   .spread { grid-template-columns: minmax(0, 1fr); gap: 0.75rem }
+  aside { grid-template-columns: 1fr 1fr; column-gap: 1.5rem; align-items: start }
 }
 
-@media (max-width: 44rem) {
+@media screen and (max-width: 44rem) {
+  aside { grid-template-columns: minmax(0, 1fr) }
   h1, .deck { min-height: 2lh }
-  h1 { font-size: min(1.6rem, 5.6vw) }
+  h1 { font-size: min(1.5rem, 5.6vw); line-height: 1.625rem }
+  .deck { line-height: 1.25rem }
 }
 
 @media print {

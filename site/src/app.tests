@@ -87,7 +87,7 @@ test "a station that the notes call spare really can go" {
   drag(tab, (410, 320), (330, 440))
   expect text_of(tab, "li.tip") == ""
   click_map(tab, 420, 570)
-  expect text_of(tab, "li.tip") == "Station F can go. The plan still works in winter without it."
+  expect text_of(tab, "li.tip") == "Station F can go. The plan works in winter without it."
   tab.click("Remove F")
   expect text_of(tab, "h1") == "Every corner is seen in winter, from 5 setups"
 }
@@ -116,4 +116,14 @@ test "a station's light follows it, until it's hidden or the station is undone" 
   expect tab.has_text(css(".view-caption"), "Station F can see the bright ground.")
   tab.click("Undo")
   expect tab.count(css(".spotlight")) == 0 and tab.is_disabled("Remove")
+}
+
+test "the page fits the screen, and a longer headline doesn't shift the map" {
+  tab = open_tab("/")
+  tab.resize(each(390, 820, 1366), 900)
+  top = tab.bounding_box(css("#map")).y - tab.bounding_box(css("h1")).y
+  tab.type("Instrument range", "200")
+  tab.click(season_switch)
+  expect tab.bounding_box(css("#map")).y - tab.bounding_box(css("h1")).y == top
+  expect not tab.overflows_horizontally(css("html"))
 }

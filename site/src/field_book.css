@@ -8,7 +8,7 @@ h3 { margin: 0; padding-bottom: 0.4rem; border-bottom: 1px solid var(--ink); fon
 .field-book { --background: var(--paper); --card: var(--paper) }
 .field-book :global(td) { height: auto; padding-block: 0.4rem; white-space: normal }
 
-@media (max-width: 44rem) {
+@media screen and (max-width: 44rem) {
   .field-book :global(:is(th, td)) { padding-inline: 0.25rem; font-size: 0.78rem }
   .field-book :global(th svg) { display: none }
 }

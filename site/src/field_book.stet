@@ -17,6 +17,7 @@ pub view FieldBook() {
     <CornerTable rows={corner_entries(desk.in_winter, desk.in_summer)}/>
     <LegTable rows={leg_entries(desk.in_winter, desk.in_summer)}/>
     <p class="method">
+      "No shot may be longer than {desk.conditions.range.with_commas()} ft. "
       "Buildings and evergreen hedges block a line all year, and the other trees only in summer. "
       "A line that grazes one is blocked. The slope of the ground hides nothing. "
       "Distances are rounded up to the foot. The farm is made up."

@@ -14,7 +14,7 @@ text { font-size: 14.5px; fill: var(--ink) }
 .note-list li { margin: 0; color: var(--ink) }
 .note-list b { color: var(--tone) }
 
-@media (max-width: 44rem) {
+@media screen and (max-width: 44rem) {
   .annotations { display: none }
 }
 

@@ -3,9 +3,6 @@ import ../rules/geometry { Line, Point }
 import ../words/notes { Note }
 import ./note_layout { Placed, line_height, padding }
 
-// An arrow stops this many feet short of its target, to clear the marker there.
-const standoff = 17.0
-
 pub view Annotations(placed: [Placed]) {
   <g class="annotations" aria-hidden="true">
     <marker id="arrowhead" viewBox="-9 -5 10 10" markerWidth="9" markerHeight="9" orient="auto">
@@ -20,7 +17,7 @@ view Annotation(placed: Placed) {
   (x, y) = (area.left + padding + 2, area.top + padding + 14)
 
   <g class="note {note.tone.name}">
-    <path class="arrow leader" d={swoop(area.leader_to(note.target))}/>
+    <path class="arrow leader" d={swoop(area.leader_to(note.target), placed.is_at_marker)}/>
     <rect
       x={area.left}
       y={area.top}
@@ -44,9 +41,12 @@ pub view NoteList(notes: [Note]) {
 }
 
 // A path that bows to one side, as if it were drawn by hand.
-fn swoop(leader: Line) -> Text {
+fn swoop(leader: Line, is_at_marker: Bool) -> Text {
   (from, to, middle) = (leader.from, leader.to, leader.middle())
   bend = Point(middle.x + (to.y - from.y) / 4, middle.y - (to.x - from.x) / 4)
+
+  // An arrow stops short of its target, by enough to clear a marker there.
+  standoff = if is_at_marker { 22.0 } else { 10.0 }
   end = to.toward(Line(to, bend).azimuth(), standoff)
   "M{from.x} {from.y}Q{bend.x} {bend.y} {end.x} {end.y}"
 }

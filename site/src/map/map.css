@@ -5,7 +5,7 @@
 /* The buttons go under the map, where they can't cover a corner or a station. */
 .frame :global(.zoomable-buttons) { inset: calc(100% + 0.35rem) 0 auto auto }
 
-@media (max-width: 44rem) {
+@media screen and (max-width: 44rem) {
   #map { --mark: calc(2.4 / var(--zoom)) }
 }
 

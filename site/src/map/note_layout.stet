@@ -18,7 +18,7 @@ const letter_width = 7
 
 pub data Area { left: Int, top: Int, right: Int, bottom: Int }
 
-pub data Placed { note: Note, lines: List<Text>, area: Area }
+pub data Placed { note: Note, lines: List<Text>, area: Area, is_at_marker: Bool }
 
 // What a note must not cover, and what it would rather not.
 data Clutter { reserved: List<Area>, lines: List<Line> }
@@ -30,8 +30,8 @@ const scenery = farm.obstacles.map(it => bounds(it.shape))
 const scale_and_north = [around(Point(135, 775), 120, 20), around(Point(1168, 40), 15, 30)]
 
 pub fn lay_out(notes: [Note], survey: Survey) -> List<Placed> {
-  marked =
-    farm.corners.map(it => it.at) + survey.stations.map(it => it.at) + notes.map(it => it.target)
+  markers = farm.corners.map(it => it.at) + survey.stations.map(it => it.at)
+  marked = markers + notes.map(it => it.target)
   var clutter = Clutter {
     reserved: marked.map(point => around(point, 24, 24)) + scale_and_north,
     lines: survey.legs.map(it => it.shot.line) + survey.corners.filter_map(it => it.shot?.line),
@@ -45,7 +45,7 @@ pub fn lay_out(notes: [Note], survey: Survey) -> List<Placed> {
     area = free.min_by(it => clutter.cost(it, note.target)) else continue
     clutter.reserved.push(area.grown(6))
     clutter.lines.push(area.leader_to(note.target))
-    placed.push(Placed { note, lines, area })
+    placed.push(Placed { note, lines, area, is_at_marker: markers.has(note.target) })
   }
 
   placed

@@ -76,7 +76,7 @@ fn doomed_leg(leg: Leg) -> Note? {
 // Only one is named, since two that could each be spared may not both be.
 fn spare_station(survey: Survey) -> List<Note> {
   spare = survey.spare_station() else return []
-  body = "The plan still works in {survey.conditions.season.name} without it."
+  body = "The plan works in {survey.conditions.season.name} without it."
   [Note { title: "Station {spare.name()} can go", body, target: spare.at, tone: :tip }]
 }
 
