@@ -90,6 +90,8 @@ test "a station that the notes call spare really can go" {
   expect text_of(tab, "li.tip") == "Station F can go. The plan works in winter without it."
   tab.click("Remove F")
   expect text_of(tab, "h1") == "Every corner is seen in winter, from 5 setups"
+  tab.click(season_switch)
+  expect text_of(tab, "h1") == "Corner 3 remains unseen in summer"
 }
 
 test "choosing a corner lights the ground that sees it, and adds no station" {
@@ -126,4 +128,9 @@ test "the page fits the screen, and a longer headline doesn't shift the map" {
   tab.click(season_switch)
   expect tab.bounding_box(css("#map")).y - tab.bounding_box(css("h1")).y == top
   expect not tab.overflows_horizontally(css("html"))
+}
+
+test "random use never breaks the page" {
+  set_time_limit(120s)
+  open_tab("/").run_random_steps(80)
 }

@@ -174,3 +174,29 @@ test "another tab's work survives this tab's drag and its Undo" {
   expect stations_on(tab) == draft[1..4] + ["E 545 645"]
   expect stations_on(other) == stations_on(tab) and tab.is_disabled("Undo")
 }
+
+test "a double click adds one station, and a right click adds none" {
+  tab = open_page()
+  point(tab, 330, 440)
+  tab.right_click(css("#map"))
+  expect stations_on(tab) == draft
+  point(tab, 330, 440)
+  tab.double_click(css("#map"))
+  expect stations_on(tab) == draft + ["F 330 440"]
+}
+
+test "a press that's let go off the map adds nothing, and doesn't spoil the next click" {
+  tab = open_page()
+  drag(tab, (330, 440), (330, -60))
+  expect stations_on(tab) == draft
+  click_map(tab, 330, 440)
+  expect stations_on(tab) == draft + ["F 330 440"]
+}
+
+test "changing the season in the middle of a drag moves no station" {
+  tab = open_page()
+  start_drag(tab, (410, 320), (330, 440))
+  tab.press_in(season_switch, "space")
+  tab.pointer_up()
+  expect tab.is_checked(season_switch) and stations_on(tab) == ["A 330 440"] + draft[1..]
+}

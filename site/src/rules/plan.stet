@@ -92,6 +92,11 @@ fn Plan.insert(edit self, position: Size, point: Point) -> Letter {
 
 pub fn Plan.move(edit self, letter: Letter, to: Point) {
   claim if fails { identical(self, old self) }
+  claim if farm.is_open_ground(to)
+      and every other in old @stations { other.letter == letter or are_apart(other.at, to) } {
+    succeeds
+  }
+
   claim @stations.size == old @stations.size
   claim every i, station in old @stations {
     @stations[i]

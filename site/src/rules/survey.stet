@@ -13,7 +13,7 @@ pub data Coverage { corner: Corner, shot: Shot? }
 // One side of the loop, from the shot's station to the next.
 pub data Leg { shot: Shot, to: Station }
 
-// Every Survey has to keep the brief's two rules, so nothing that's drawn from one can break them.
+// Whatever makes a Survey has to keep the brief's rules about corners and the loop.
 pub type Survey {
   pub readonly stations: List<Station>,
   pub readonly conditions: Conditions,
@@ -65,7 +65,16 @@ pub fn Coverage.is_covered(self) -> Bool { @shot is some(shot) and shot.is_clear
 
 pub fn Leg.name(self) -> Text { "{@shot.station.name()}–{@to.name()}" }
 
-pub fn Survey.unseen(self) -> List<Coverage> { @corners.filter(it => not it.is_covered()) }
+pub fn Survey.unseen(self) -> List<Coverage> {
+  // The headline's list leaves out no hidden corner, and has no other.
+  claim every coverage in @corners {
+    result.has(coverage) == not is_seen(coverage.corner, @stations, @conditions)
+  }
+
+  claim every coverage in result { @corners.has(coverage) }
+
+  @corners.filter(it => not it.is_covered())
+}
 
 pub fn Survey.broken_legs(self) -> List<Leg> { @legs.filter(leg => not leg.shot.is_clear()) }
 
