@@ -113,6 +113,7 @@ fn shoot_leg(from: Station, to: Station, conditions: Conditions) -> Leg {
   claim result.shot.is_clear() == can_see(farm.obstacles, conditions, Line(from.at, to.at))
   claim result.shot.is_clear() == can_see(farm.obstacles, conditions, Line(to.at, from.at))
 
+  // One shot settles both directions, since each is clear if the other is.
   proof sight.lines_work_both_ways(farm.obstacles, conditions, from.at, to.at)
   proof sight.lines_work_both_ways(farm.obstacles, conditions, to.at, from.at)
   Leg { shot: shoot(from, to.at, conditions), to }
