@@ -1,6 +1,7 @@
 import test_tabs { css, open_tab }
 import ./helpers {
-  click_map, draft, drag, open_page, path_of, place_of, season_switch, stations_on, text_of,
+  click_map, draft, drag, open_page, path_of, place_of, points_at, season_switch, stations_on,
+  text_of,
 }
 
 with test_tabs
@@ -70,6 +71,17 @@ test "the notes say what's wrong, and what summer will spoil" {
   tab.type("Instrument range", "310")
   expect tab.is_visible("Corner 7 is unseen. It’s out of range, 386 ft from station E.")
   expect tab.is_visible("Leg B–C is too long. At 314 ft, it’s beyond the instrument’s range.")
+}
+
+test "each note's arrow points at what it's about" {
+  tab = open_tab("/")
+  expect points_at(tab, "Corner 1 is unseen", 130, 130)
+  expect points_at(tab, "Leg E–A is blocked", 506, 559)
+  expect points_at(tab, "Corner 3 won’t last", 1040, 110)
+  for _ in 0..3 { tab.press_in("Station B", "up") }
+  expect points_at(tab, "Leg B–C won’t last", 760, 275)
+  tab.type("Instrument range", "310")
+  expect points_at(tab, "Leg B–C is too long", 795, 300)
 }
 
 test "a station in the woodlot works in winter, and stays there blind in summer" {

@@ -11,6 +11,8 @@ test "the verdict follows the plan, whichever season the map shows" {
     expect text_of(tab, ".inset span") == "6 of 8 corners, loop open | 5 of 8 corners, loop open"
     expect tab.count(css(".inset.winter .missed")) == 2
       and tab.count(css(".inset.summer .missed")) == 3
+    expect tab.count(css(".inset.winter .strike")) == 3
+    expect tab.count(css(".inset.summer .strike")) == 4
     tab.click(season_switch)
   }
 
