@@ -1,0 +1,62 @@
+import test_tabs { BrowserTab, css, open_tab }
+import ../helpers { open_page, season_switch }
+import ../rules/shape { Shape }
+
+with test_tabs
+
+// This reads the edges that block, and not `vertices` or `outline`, which the drawing uses.
+fn is_drawn(tab: BrowserTab, selector: Str, shape: Shape) -> Bool {
+  points = shape.edges.map(edge => "{edge.from.x},{edge.from.y}").join(" ")
+  tab.is_visible(css("{selector}[points='{points}']"))
+}
+
+test "the map and both insets draw each obstacle just where it blocks, and no other" {
+  tab = open_tab("/")
+  if each(false, true) { tab.click(season_switch) }
+  for picture in ["#map", ".inset.winter", ".inset.summer"] {
+    for obstacle in farm.obstacles {
+      expect is_drawn(tab, "{picture} polygon.{obstacle.kind.name}", obstacle.shape)
+    }
+
+    expect tab.count(css("{picture} :is(.building, .hedge, .trees)")) == farm.obstacles.size
+    expect tab.attribute(css("{picture} .parcel"), "points")
+      == "130,130 560,90 1040,110 1110,400 1020,690 590,710 160,680 80,400"
+  }
+
+  expect is_drawn(tab, "polygon.pond", farm.pond)
+}
+
+// The left, top, right and bottom of what the browser lays out, in feet on the map.
+fn extents(tab: BrowserTab, selector: Str) -> List<List<F64>> {
+  map = tab.bounding_box(css("#map"))
+  tab.bounding_boxes(css("#map {selector}")).map(box => {
+    (left, top) = (box.x - map.x, box.y - map.y)
+    [left, top, left + box.width, top + box.height].map(pixels => pixels * 1200.0 / map.width)
+  })
+}
+
+test "no style or transform shifts a footprint or a marker from its place" {
+  tab = open_tab("/")
+  tab.resize(each(390, 1440), 1000)
+  footprints = extents(tab, ".footprint")
+  for i, obstacle in farm.obstacles {
+    xs = obstacle.shape.edges.map(it => it.from.x).sorted()
+    ys = obstacle.shape.edges.map(it => it.from.y).sorted()
+    for side, feet in [xs[0], ys[0], xs[xs.size - 1], ys[ys.size - 1]] {
+      expect (footprints[i][side] - F64(feet)).abs() < 0.5
+    }
+  }
+
+  middles = extents(tab, ":is(.corner, .station) .ring")
+    .map(it => "{((it[0] + it[2]) / 2.0).to_fixed(0)},{((it[1] + it[3]) / 2.0).to_fixed(0)}")
+  expect middles[..8] == farm.corners.map(it => "{it.at.x},{it.at.y}")
+  expect middles[8..].join(" ") == "410,320 660,235 930,395 810,670 545,655"
+}
+
+test "the trees have crowns only in summer" {
+  tab = open_page()
+  tab.set_reduced_motion(true)
+  expect extents(tab, ".crown").all(it => it[2] == it[0])
+  tab.click(season_switch)
+  expect extents(tab, ".crown").count(it => it[2] - it[0] > 15.0) == trees.size
+}
