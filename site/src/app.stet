@@ -2,7 +2,7 @@
 import widgets/shortcuts { Command }
 import widgets/toasts
 import ./desk
-import ./field_book { FieldBook }
+import ./field_book { BrowserPrinter, FieldBook, Printer }
 import ./map/annotations { NoteList }
 import ./map/lines { LineKey }
 import ./map/map { FarmMap, ViewCaption }
@@ -10,6 +10,8 @@ import ./panel/controls { RangeSlider, SeasonSwitch, StationTools }
 import ./panel/delay { DelayCheck }
 import ./panel/suggestions { Suggestions }
 import ./words/summary { deck, headline }
+
+with Printer = BrowserPrinter {}
 
 const commands = [
   Command { id: desk.Direction.back, label: "Undo", keys: "mod+z" },

@@ -8,11 +8,22 @@ const season_columns: List<Column> = [
   column("winter.text", "Winter"), column("summer.text", "Summer"),
 ]
 
+// A test can't see the browser's print dialog, so it puts its own provider here.
+pub port Printer {
+  print()
+}
+
+pub data BrowserPrinter {}
+
+pub BrowserPrinter is Printer {
+  fn print(self) { Window.print() }
+}
+
 pub view FieldBook() {
   <section class="field-book">
     <header>
       <h2>"The field book"</h2>
-      <button on.click={Window.print()}><Icon name={icons.printer}/>"Print for the crew"</button>
+      <button on.click={Printer.print()}><Icon name={icons.printer}/>"Print for the crew"</button>
     </header>
     <CornerTable rows={corner_entries(desk.in_winter, desk.in_summer)}/>
     <LegTable rows={leg_entries(desk.in_winter, desk.in_summer)}/>

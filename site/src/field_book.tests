@@ -1,5 +1,5 @@
 import test_tabs { BrowserTab, css, open_tab }
-import ./helpers { season_switch, text_of }
+import ./helpers { season_switch, stations_on, text_of }
 
 with test_tabs
 
@@ -45,4 +45,46 @@ test "the longest loop is listed whole, and an empty one is explained" {
   tab.click("Clear all")
   expect tab.is_visible("It takes two stations to make a leg.")
   expect rows_of(tab, "corners", 4)[0] == "1 | Iron pin | Unseen | Unseen"
+}
+
+test "the printout has the map and every shot, and none is cut off" {
+  tab = open_tab("/")
+  added = each(0, 21)
+  for _ in 0..added { tab.click("Add") }
+  (corners, legs) = (rows_of(tab, "corners", 4), rows_of(tab, "legs", 5))
+  expect corners.size == 8 and legs.size == 5 + added
+  summary = text_of(tab, "h1, .deck, .method")
+  stations = stations_on(tab)
+
+  // This is a letter-size sheet, less its margins.
+  tab.resize(720, 960)
+  tab.set_printing(true)
+  expect not tab.is_visible("Print for the crew") and not tab.is_visible("Clear all")
+  expect rows_of(tab, "corners", 4) == corners and rows_of(tab, "legs", 5) == legs
+  expect text_of(tab, ".corners th") == "Corner | Monument | Winter | Summer"
+  expect text_of(tab, ".legs th") == "Leg | Bearing | Feet | Winter | Summer"
+  expect text_of(tab, "h1, .deck, .method") == summary and stations_on(tab) == stations
+  expect tab.is_visible(css("#map .leg .clear")) and tab.is_visible(css("#map .strike"))
+
+  expect not tab.overflows_horizontally(css("html"))
+  for part in [".corners", ".legs", ".field-book", "main"] {
+    frame = tab.bounding_box(css(part))
+    for cell in tab.bounding_boxes(css("{part} td")) {
+      expect cell.height >= 12.0 and cell.x >= 0.0 and cell.x + cell.width <= 720.0
+      expect cell.y >= frame.y and cell.y + cell.height <= frame.y + frame.height
+    }
+  }
+}
+
+type FakePrinter {}
+
+FakePrinter is Printer {
+  fn print(self) {}
+}
+
+test "the button asks for one printout" with Printer = FakePrinter {} {
+  tab = open_tab("/")
+  expect Printer.print.calls.size == 0
+  tab.click("Print for the crew")
+  expect Printer.print.calls.size == 1
 }
