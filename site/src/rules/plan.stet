@@ -33,6 +33,14 @@ pub fn Plan.new(conditions: Conditions) -> Plan { Plan { stations: [], condition
 
 // A plan whose loop goes through the points in order.
 pub fn Plan.through(points: [Point], conditions: Conditions) -> Plan {
+  claim if succeeds {
+    result.conditions == conditions and result.stations.size == points.size
+  }
+
+  claim if succeeds {
+    every i, point in points { result.stations[i].at == point }
+  }
+
   var plan = Plan(conditions)
   for point in points { _ = plan.insert(plan.stations.size, point) }
   plan
@@ -53,6 +61,12 @@ pub fn Plan.set_range(edit self, range: Range) {
 }
 
 pub fn Plan.find(self, letter: Letter) -> Station? {
+  claim if result is some(found) {
+    @stations.has(found) and found.letter == letter
+  } else {
+    is_free(letter, @stations)
+  }
+
   @stations.first_where(it => it.letter == letter)
 }
 
@@ -68,6 +82,22 @@ pub fn Plan.vacant_spot(self) -> Point {
 
 // The new station joins the loop where it adds the least walking.
 pub fn Plan.add(edit self, point: Point) -> Letter {
+  spec before = old @stations
+  claim succeeds
+    == (farm.is_open_ground(point)
+      and every other in before { are_apart(other.at, point) }
+      and any letter in 0..max_stations { is_free(letter, before) })
+  claim if fails { identical(self, old self) }
+  claim @conditions == old @conditions
+
+  // The others stay where they were, and keep their order.
+  claim if succeeds {
+    any i in 0..=before.size {
+      @stations == before[..i] + [Station { letter: result, at: point }] + before[i..]
+        and adds_least_walking(before, point, i)
+    }
+  }
+
   @insert(shortest_detour(@stations, point), point)
 }
 
@@ -97,7 +127,7 @@ pub fn Plan.move(edit self, letter: Letter, to: Point) {
     succeeds
   }
 
-  claim @stations.size == old @stations.size
+  claim @conditions == old @conditions and @stations.size == old @stations.size
   claim every i, station in old @stations {
     @stations[i]
       == if succeeds and station.letter == letter { Station { letter, at: to } } else { station }
@@ -109,6 +139,9 @@ pub fn Plan.move(edit self, letter: Letter, to: Point) {
 }
 
 pub fn Plan.remove(edit self, letter: Letter) {
+  // The others stay where they were, and keep their order.
+  claim @stations == (old @stations).filter(it => it.letter != letter)
+  claim @conditions == old @conditions
   claim every station: Station {
     @stations.has(station) == ((old @stations).has(station) and station.letter != letter)
   }
@@ -117,7 +150,13 @@ pub fn Plan.remove(edit self, letter: Letter) {
   _ = @stations.remove(position)
 }
 
+spec fn is_free(letter: Int, stations: [Station]) -> Bool {
+  every station in stations { station.letter != letter }
+}
+
 fn are_apart(a: Point, b: Point) -> Bool {
+  claim result == ((a.x - b.x) * (a.x - b.x) + (a.y - b.y) * (a.y - b.y) >= 25 * 25)
+
   Line(a, b).squared_length() >= min_spacing * min_spacing
 }
 
@@ -128,10 +167,29 @@ fn check_room(stations: [Station], station: Station) {
   }
 }
 
+// The feet that the loop gains if the point joins it at this position.
+spec fn detour_at(stations: [Station], point: Point, position: Int) -> Int {
+  from = stations[if position == 0 { stations.size - 1 } else { position - 1 }].at
+  to = stations[if position == stations.size { 0 } else { position }].at
+  Line(from, point).feet() + Line(point, to).feet() - Line(from, to).feet()
+}
+
+spec fn adds_least_walking(stations: [Station], point: Point, position: Int) -> Bool {
+  every other in 1..=stations.size {
+    detour_at(stations, point, position) <= detour_at(stations, point, other)
+  }
+}
+
 // A tie goes to the later position, so that the first three stations are in the order A, B, C.
 fn shortest_detour(stations: [Station], point: Point) -> Size {
+  claim result <= stations.size and adds_least_walking(stations, point, result)
+
   var best = 0, least = Int.max_value()
   for i, station in stations {
+    invariant best <= i
+    invariant least == if i == 0 { Int.max_value() } else { detour_at(stations, point, best) }
+    invariant every other in 1..=i { least <= detour_at(stations, point, other) }
+
     next = stations[(i + 1) % stations.size]
     detour = Line(station.at, point).feet()
       + Line(point, next.at).feet()
