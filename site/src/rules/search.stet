@@ -14,7 +14,8 @@ const start_count = 16
 
 pub fn fewest_setups(conditions: Conditions) -> Plan? {
   claim if result is some(found) {
-    found.stations.size >= 3
+    found.conditions == conditions
+      and found.stations.size >= 3
       and all_see_neighbors(found.stations, conditions)
       and every corner in farm.corners { is_seen(corner, found.stations, conditions) }
   }

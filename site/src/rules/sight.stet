@@ -41,6 +41,28 @@ pub spec fn can_see(obstacles: [Obstacle], conditions: Conditions, line: Line) -
     }
 }
 
+// A blocked line names the first thing in its way. Any other has nothing in its way, and its length
+// decides.
+pub spec fn is_true_sight(
+  obstacles: [Obstacle],
+  conditions: Conditions,
+  line: Line,
+  sight: Sight,
+) -> Bool {
+  (sight == :clear) == can_see(obstacles, conditions, line)
+    and (if sight is :blocked(strike) {
+      strike.obstacle < obstacles.size
+        and is_in_the_way(obstacles[strike.obstacle], conditions.season, line, strike.share)
+    })
+    and every obstacle in obstacles {
+      every share: Fraction {
+        if is_in_the_way(obstacle, conditions.season, line, share) {
+          sight is :blocked(first) and is_no_later(first.share, share)
+        }
+      }
+    }
+}
+
 // The first thing that the line runs into, however long it is.
 pub fn first_strike(obstacles: [Obstacle], season: Season, line: Line) -> Strike? {
   claim if result is some(strike) {
@@ -72,6 +94,7 @@ pub fn Conditions.reaches(self, line: Line) -> Bool { line.squared_length() <= @
 // A line that's both blocked and too long is called blocked, since more range wouldn't mend it.
 pub fn look(obstacles: [Obstacle], conditions: Conditions, line: Line) -> Sight {
   claim (result == :clear) == can_see(obstacles, conditions, line)
+  claim is_true_sight(obstacles, conditions, line, result)
   claim if first_strike(obstacles, conditions.season, line) is some(strike) {
     result == :blocked(strike)
   } else {

@@ -2,7 +2,7 @@
 import ./farm { Corner }
 import ./geometry { Line, Point }
 import ./plan { Station }
-import ./sight { Conditions, Season, Sight, can_see }
+import ./sight { Conditions, Season, Sight, can_see, is_true_sight }
 
 // What a station finds when it aims at something.
 pub data Shot { station: Station, line: Line, sight: Sight }
@@ -29,6 +29,34 @@ pub type Survey {
   }
   // The loop is closed exactly when it has three stations or more, and each sees both neighbors.
   claim @is_closed == (@stations.size >= 3 and all_see_neighbors(@stations, @conditions))
+  // Each corner's shot is aimed at that corner, from the best placed station of the plan.
+  claim every coverage in @corners { has_best_shot(coverage, @stations, @conditions) }
+  // A leg goes from each station to the next. Two stations share one, and one alone has none.
+  claim @legs.size == if @stations.size >= 3 { @stations.size } else { max(@stations.size - 1, 0) }
+  claim every i, leg in @legs {
+    leg.to == @stations[if i + 1 == @stations.size { 0 } else { i + 1 }]
+      and is_shot(leg.shot, @stations[i], leg.to.at, @conditions)
+  }
+
+// The shot runs from the station to the target, and tells the truth about what it meets.
+spec fn is_shot(shot: Shot, station: Station, target: Point, conditions: Conditions) -> Bool {
+  shot.station == station
+    and shot.line == Line { from: station.at, to: target }
+    and is_true_sight(farm.obstacles, conditions, shot.line, shot.sight)
+}
+
+spec fn has_best_shot(coverage: Coverage, stations: [Station], conditions: Conditions) -> Bool {
+  shot = coverage.shot else return stations.is_empty()
+  target = coverage.corner.at
+  stations.has(shot.station)
+    and is_shot(shot, shot.station, target, conditions)
+    and every other in stations {
+      line = Line(other.at, target)
+      if can_see(farm.obstacles, conditions, line) or not shot.is_clear() {
+        shot.line.squared_length() <= line.squared_length()
+      }
+    }
+}
 
 pub spec fn is_seen(corner: Corner, stations: [Station], conditions: Conditions) -> Bool {
   any station in stations {
@@ -90,6 +118,7 @@ pub fn Survey.is_complete(self) -> Bool {
 
 pub fn Survey.in_season(self, season: Season) -> Survey {
   claim result.stations == @stations
+  claim result.conditions == Conditions { season, range: @conditions.range }
 
   Survey(@stations, Conditions { ..@conditions, season })
 }
@@ -110,6 +139,7 @@ pub fn Survey.spare_station(self) -> Station? {
 }
 
 fn shoot_leg(from: Station, to: Station, conditions: Conditions) -> Leg {
+  claim result.to == to and is_shot(result.shot, from, to.at, conditions)
   claim result.shot.is_clear() == can_see(farm.obstacles, conditions, Line(from.at, to.at))
   claim result.shot.is_clear() == can_see(farm.obstacles, conditions, Line(to.at, from.at))
 
@@ -126,6 +156,7 @@ fn shoot(station: Station, target: Point, conditions: Conditions) -> Shot {
 
 fn cover(corner: Corner, stations: [Station], conditions: Conditions) -> Coverage {
   claim result.corner == corner and result.is_covered() == is_seen(corner, stations, conditions)
+  claim has_best_shot(result, stations, conditions)
 
   shots = stations.map(station => shoot(station, corner.at, conditions))
   Coverage { corner, shot: shots.min_by(shot => (not shot.is_clear(), shot.line.squared_length())) }
