@@ -5,6 +5,7 @@ import widgets/toasts
 import ./rules/farm { Corner }
 import ./rules/geometry { Point }
 import ./rules/plan { Letter, Plan, Refusal, Station }
+import ./rules/seasons { Seasons }
 import ./rules/sight { Conditions, Range, Season }
 import ./rules/survey { Survey }
 import ./words/notes { notes_on }
@@ -28,9 +29,8 @@ pub var chosen = Choice.nothing
 pub live current = with_carried(@settled, @carried)
 pub live conditions = @current.conditions
 pub live findings = Survey(@current.stations, @conditions)
-pub live in_winter = @findings.in_season(:winter)
-pub live in_summer = @findings.in_season(:summer)
-pub live map_notes = notes_on(@findings, @in_summer)
+pub live both_seasons = Seasons(@findings)
+pub live map_notes = notes_on(@findings, @both_seasons.summer)
 pub live chosen_station = if @chosen is :station(letter) { @current.find(letter) } else { none }
 pub live viewpoint = if @chosen is :corner(corner) { some(corner.at) } else { @chosen_station?.at }
 

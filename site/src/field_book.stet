@@ -25,8 +25,8 @@ pub view FieldBook() {
       <h2>"The field book"</h2>
       <button on.click={Printer.print()}><Icon name={icons.printer}/>"Print for the crew"</button>
     </header>
-    <CornerTable rows={corner_entries(desk.in_winter, desk.in_summer)}/>
-    <LegTable rows={leg_entries(desk.in_winter, desk.in_summer)}/>
+    <CornerTable rows={corner_entries(desk.both_seasons)}/>
+    <LegTable rows={leg_entries(desk.both_seasons)}/>
     <p class="method">
       "No shot may be longer than {desk.conditions.range.with_commas()} ft. "
       "Buildings and evergreen hedges block a line all year, and the other trees only in summer. "

@@ -9,8 +9,10 @@ import ../words/summary
 pub view DelayCheck() {
   <section>
     <h2>"Does it survive a delay?"</h2>
-    <p class="verdict">{summary.delay_verdict(desk.in_winter, desk.in_summer)}</p>
-    <div class="insets"><Inset survey={desk.in_winter}/><Inset survey={desk.in_summer}/></div>
+    <p class="verdict">{summary.delay_verdict(desk.both_seasons)}</p>
+    <div class="insets">
+      <Inset survey={desk.both_seasons.winter}/><Inset survey={desk.both_seasons.summer}/>
+    </div>
   </section>
 }
 

@@ -72,6 +72,12 @@ pub spec fn all_see_neighbors(stations: [Station], conditions: Conditions) -> Bo
   }
 }
 
+pub spec fn works(stations: [Station], conditions: Conditions) -> Bool {
+  stations.size >= 3
+    and all_see_neighbors(stations, conditions)
+    and every corner in farm.corners { is_seen(corner, stations, conditions) }
+}
+
 pub fn Survey.new(stations: [Station], conditions: Conditions) -> Survey {
   claim result.stations == stations and result.conditions == conditions
 
@@ -104,14 +110,17 @@ pub fn Survey.unseen(self) -> List<Coverage> {
   @corners.filter(it => not it.is_covered())
 }
 
-pub fn Survey.broken_legs(self) -> List<Leg> { @legs.filter(leg => not leg.shot.is_clear()) }
+pub fn Survey.broken_legs(self) -> List<Leg> {
+  claim every leg: Leg {
+    result.has(leg) == (@legs.has(leg) and not can_see(farm.obstacles, @conditions, leg.shot.line))
+  }
+
+  @legs.filter(leg => not leg.shot.is_clear())
+}
 
 pub fn Survey.is_complete(self) -> Bool {
   // A crew is never sent out on a plan that leaves a corner it can't shoot, or a gap in its loop.
-  claim result
-    == (@stations.size >= 3
-      and all_see_neighbors(@stations, @conditions)
-      and every corner in farm.corners { is_seen(corner, @stations, @conditions) })
+  claim result == works(@stations, @conditions)
 
   @is_closed and @corners.all(it => it.is_covered())
 }
@@ -124,18 +133,58 @@ pub fn Survey.in_season(self, season: Season) -> Survey {
 }
 
 pub fn Survey.corners_lost_since(self, earlier: Survey) -> List<Coverage> {
+  claim every coverage in result { @corners.has(coverage) }
+  claim every coverage in @corners {
+    result.has(coverage)
+      == (is_seen(coverage.corner, earlier.stations, earlier.conditions)
+        and not is_seen(coverage.corner, @stations, @conditions))
+  }
+
   @unseen().filter(lost => earlier.corners.any(it => it.corner == lost.corner and it.is_covered()))
 }
 
 pub fn Survey.legs_lost_since(self, earlier: Survey) -> List<Leg> {
-  @broken_legs().filter(lost => earlier.legs.any(it => it.to == lost.to and it.shot.is_clear()))
+  claim every leg in result { @legs.has(leg) }
+  claim if earlier.stations == @stations {
+    every leg in @legs {
+      result.has(leg)
+        == (can_see(farm.obstacles, earlier.conditions, leg.shot.line)
+          and not can_see(farm.obstacles, @conditions, leg.shot.line))
+    }
+  }
+
+  @broken_legs()
+    .filter(lost => earlier.legs.any(it => it.shot.line == lost.shot.line and it.shot.is_clear()))
 }
 
 // A station without which the plan would be complete.
 pub fn Survey.spare_station(self) -> Station? {
+  // A crew that takes this advice loses no corner, and its loop still closes.
+  claim if result is some(spare) {
+    @stations.has(spare) and works(@stations.filter(it => it != spare), @conditions)
+  }
+
   @stations.first_where(
     spare => Survey(@stations.filter(it => it != spare), @conditions).is_complete()
   )
+}
+
+// A loop of three or more is called open exactly when one of the legs that are drawn is broken.
+pub proof fn clear_legs_close(survey: Survey) {
+  claim survey.is_closed
+    == (survey.stations.size >= 3 and every leg in survey.legs { leg.shot.is_clear() })
+
+  prove every leg in survey.legs {
+    if leg.shot.is_clear() {
+      can_see(farm.obstacles, survey.conditions, Line(leg.to.at, leg.shot.station.at))
+    }
+  } by {
+    sight.lines_work_both_ways(farm.obstacles, survey.conditions, leg.shot.station.at, leg.to.at)
+  }
+
+  prove every i, station in survey.stations {
+    if survey.stations.size >= 3 { survey.legs[i].shot.station == station }
+  }
 }
 
 fn shoot_leg(from: Station, to: Station, conditions: Conditions) -> Leg {

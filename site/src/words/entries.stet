@@ -1,7 +1,8 @@
 // The rows of the field book.
 import fields
 import ../rules/geometry { Line, Point }
-import ../rules/survey { Coverage, Shot, Survey }
+import ../rules/seasons { Seasons }
+import ../rules/survey { Coverage, Shot }
 import ./notes { culprit, feet }
 
 pub data Finding { text: Text, is_fault: Bool }
@@ -13,23 +14,22 @@ pub CornerEntry is fields.Fields
 pub data LegEntry { name: Text, bearing: Text, feet: Int, winter: Finding, summer: Finding }
 pub LegEntry is fields.Fields
 
-pub fn corner_entries(winter: Survey, summer: Survey) -> List<CornerEntry> {
-  List.filled_by(winter.corners.size, i => CornerEntry {
-    number: winter.corners[i].corner.number,
-    monument: winter.corners[i].corner.monument,
-    winter: corner_finding(winter.corners[i]),
-    summer: corner_finding(summer.corners[i]),
+pub fn corner_entries(both: Seasons) -> List<CornerEntry> {
+  List.filled_by(both.winter.corners.size, i => CornerEntry {
+    number: both.winter.corners[i].corner.number,
+    monument: both.winter.corners[i].corner.monument,
+    winter: corner_finding(both.winter.corners[i]),
+    summer: corner_finding(both.summer.corners[i]),
   })
 }
 
-// The two surveys are of the same stations.
-pub fn leg_entries(winter: Survey, summer: Survey) -> List<LegEntry> {
-  List.filled_by(winter.legs.size, i => LegEntry {
-    name: winter.legs[i].name(),
-    bearing: bearing(winter.legs[i].shot.line),
-    feet: winter.legs[i].shot.line.feet(),
-    winter: leg_finding(winter.legs[i].shot),
-    summer: leg_finding(summer.legs[i].shot),
+pub fn leg_entries(both: Seasons) -> List<LegEntry> {
+  List.filled_by(both.winter.legs.size, i => LegEntry {
+    name: both.winter.legs[i].name(),
+    bearing: bearing(both.winter.legs[i].shot.line),
+    feet: both.winter.legs[i].shot.line.feet(),
+    winter: leg_finding(both.winter.legs[i].shot),
+    summer: leg_finding(both.summer.legs[i].shot),
   })
 }
 

@@ -1,5 +1,7 @@
 // The sentences that sum up a survey.
-import ../rules/survey { Coverage, Leg, Survey }
+import ../rules/seasons { Seasons }
+import ../rules/sight { Conditions }
+import ../rules/survey { Coverage, Leg, Survey, works }
 
 pub fn headline(survey: Survey) -> Text {
   (unseen, season) = (survey.unseen(), survey.conditions.season.name)
@@ -31,10 +33,20 @@ pub fn deck(survey: Survey) -> Text {
   "The loop of {count} stations is open, because {name_legs(broken)} can’t be shot."
 }
 
-pub fn delay_verdict(winter: Survey, summer: Survey) -> Text {
+pub fn delay_verdict(both: Seasons) -> Text {
+  spec stations = both.winter.stations
+  spec range = both.winter.conditions.range
+  spec in_winter = works(stations, Conditions { season: :winter, range })
+  spec in_summer = works(stations, Conditions { season: :summer, range })
+  claim result.starts_with("Yes.") == (in_winter and in_summer)
+  claim result.starts_with("No. It works in winter") == (in_winter and not in_summer)
+
+  (winter, summer) = (both.winter, both.summer)
+  proof seasons.summer_plans_last(stations, range)
   if summer.is_complete() { return "Yes. It works with the leaves on or off." }
 
   (corners, legs) = (summer.corners_lost_since(winter), summer.legs_lost_since(winter))
+  proof seasons.a_spoiled_plan_has_a_loss(both, corners, legs)
   var losses = List<Text>()
   if not corners.is_empty() { losses.push(name_corners(corners)) }
   if not legs.is_empty() { losses.push(name_legs(legs)) }
