@@ -2,6 +2,7 @@
 import storage
 import extra/undo
 import widgets/toasts
+import ./hand
 import ./rules/farm { Corner }
 import ./rules/geometry { Point }
 import ./rules/plan { Letter, Plan, Refusal, Station }
@@ -18,9 +19,7 @@ var history = undo.History<Plan>.new()
 pub live can_undo = @history.can_undo()
 pub live can_redo = @history.can_redo()
 
-// A station in the middle of a drag. It isn't part of the settled plan until it's set down, so an
-// interrupted drag leaves nothing to clean up.
-pub var carried: Station? = none
+pub live carried = hand.carried
 
 pub type Choice = nothing | station(Letter) | corner(Corner)
 
@@ -51,25 +50,37 @@ fn with_carried(take shown: Plan, station: Station?) -> Plan {
   moved
 }
 
-pub fn set_season(season: Season) { @saved.change(it => it.set_season(season)) }
+pub fn set_season(season: Season) { revise(it => it.set_season(season)) }
 
-pub fn set_range(range: Range) { @saved.change(it => it.set_range(range)) }
+pub fn set_range(range: Range) { revise(it => it.set_range(range)) }
+
+// Changes the season or the range of the newest saved plan, which may be another tab's.
+fn revise(change: pure fn(edit Plan)) {
+  @saved.change(newest => {
+    var next = copy newest
+    change(edit next)
+    supersede(edit newest, next)
+  })
+}
+
+// A claim in app.stet names this call, to compare the plan before and after.
+fn supersede(edit was: Plan, take now: Plan) { was = now }
 
 pub fn choose(choice: Choice) { @chosen = choice }
 
-pub fn pick_up(letter: Letter) { @carried = @settled.find(letter) }
+pub fn pick_up(letter: Letter) { hand.hold(@settled.find(letter)) }
 
 // Over another station, the carried one waits at its last good place.
 pub fn carry_to(point: Point) {
   station = @carried else return
   var trial = copy @settled
   trial.move(station.letter, farm.open_ground_near(point)) catch _ { return }
-  @carried = trial.find(station.letter)
+  hand.hold(trial.find(station.letter))
 }
 
 pub fn set_down() { settle(copy @current) }
 
-pub fn put_back() { @carried = none }
+pub fn put_back() { hand.hold(none) }
 
 pub fn nudge(letter: Letter, east: Int, south: Int) {
   station = @settled.find(letter) else return

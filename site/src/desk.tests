@@ -200,3 +200,13 @@ test "changing the season in the middle of a drag moves no station" {
   tab.pointer_up()
   expect tab.is_checked(season_switch) and stations_on(tab) == ["A 330 440"] + draft[1..]
 }
+
+test "a tab that missed another's save doesn't undo it by changing the season" {
+  tab = open_tab("/")
+  tab.press_in("Station A", "down")
+  stored = tab.stored(:local, "plan") else panic("the move was saved")
+  tab.store(:local, "plan", stored.replace(`"y":330`, `"y":440`), is_heard: false)
+  tab.click(season_switch)
+  tab.reload()
+  expect tab.is_checked(season_switch) and stations_on(tab) == ["A 410 440"] + draft[1..]
+}

@@ -1,9 +1,14 @@
 // The controls beside the map.
 import icons { Icon }
 import ../desk
+import ../hand
 import ../rules/sight
 
 pub view SeasonSwitch() {
+  // Changing the season never moves a station, whether it's settled or being dragged.
+  claim never uses Storage except [desk.revise]
+  claim never uses hand.hold except [desk.follow_other_tab]
+
   <label class="season-switch">
     <input
       type="checkbox"
@@ -55,6 +60,9 @@ pub view StationTools() {
 }
 
 pub view RangeSlider() {
+  claim never uses Storage except [desk.revise]
+  claim never uses hand.hold except [desk.follow_other_tab]
+
   <div class="range">
     <label for="range">"Instrument range"</label>
     <output for="range">"{desk.conditions.range.with_commas()} ft"</output>
