@@ -1,6 +1,6 @@
 // The made-up parcel. The map is drawn from the same footprints that block the lines.
 import ./geometry { Point }
-import ./shape { Shape }
+import ./shape { Shape, covers }
 import ./sight { Kind, Obstacle }
 
 pub const width = 1200
@@ -47,6 +47,13 @@ pub const pond = oval(Point(905, 470), 72, 40)
 
 // A tripod can stand among trees, so this doesn't depend on the season.
 pub fn is_open_ground(point: Point) -> Bool {
+  spec is_on_map = 20 <= point.x <= 1180 and 20 <= point.y <= 780
+  spec is_built_on = any it in obstacles {
+    it.kind is :building | :hedge and covers(it.shape, point)
+  }
+
+  claim result == (is_on_map and not is_built_on and not covers(pond, point))
+
   margin <= point.x <= width - margin
     and margin <= point.y <= height - margin
     and not pond.has(point)

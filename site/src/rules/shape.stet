@@ -6,14 +6,27 @@ pub data Shape { edges: List<Line> }
 
 // The vertices go clockwise round a convex outline.
 pub fn Shape.new(vertices: [Point]) -> Shape {
+  claim result.edges.size == vertices.size
+  claim every i, edge in result.edges {
+    edge.from == vertices[i] and edge.to == vertices[if i + 1 == vertices.size { 0 } else { i + 1 }]
+  }
+
   Shape {
     edges: List.filled_by(vertices.size, i => Line(vertices[i], vertices[(i + 1) % vertices.size])),
   }
 }
 
-pub fn Shape.vertices(self) -> List<Point> { @edges.map(edge => edge.from) }
+pub fn Shape.vertices(self) -> List<Point> {
+  claim result.size == @edges.size and every i, edge in @edges { result[i] == edge.from }
 
-pub fn Shape.has(self, point: Point) -> Bool { @edges.all(edge => edge.side_of(point) >= 0) }
+  @edges.map(edge => edge.from)
+}
+
+pub fn Shape.has(self, point: Point) -> Bool {
+  claim result == covers(self, point)
+
+  @edges.all(edge => edge.side_of(point) >= 0)
+}
 
 // Whether the point at this share of the line is on or to the right of the edge. Its coordinates
 // are multiplied by `share.whole` to keep them whole.
@@ -25,6 +38,11 @@ pub spec fn is_inside_edge(edge: Line, line: Line, share: Fraction) -> Bool {
 
 pub spec fn touches(shape: Shape, line: Line, share: Fraction) -> Bool {
   every edge in shape.edges { is_inside_edge(edge, line, share) }
+}
+
+// The ground that a shape covers is the ground on which it stops a line.
+pub spec fn covers(shape: Shape, point: Point) -> Bool {
+  touches(shape, Line(point, point), Fraction { part: 0, whole: 1 })
 }
 
 // A part of a line, which is empty if it ends before it starts.

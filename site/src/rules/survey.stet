@@ -106,6 +106,12 @@ pub fn Survey.unseen(self) -> List<Coverage> {
   }
 
   claim every coverage in result { @corners.has(coverage) }
+  claim result.is_empty()
+    == every corner in farm.corners { is_seen(corner, @stations, @conditions) }
+
+  prove every i, corner in farm.corners {
+    @corners[i].is_covered() == is_seen(corner, @stations, @conditions)
+  }
 
   @corners.filter(it => not it.is_covered())
 }

@@ -1,9 +1,13 @@
 // The sentences that sum up a survey.
+import ../rules/farm
 import ../rules/seasons { Seasons }
 import ../rules/sight { Conditions }
-import ../rules/survey { Coverage, Leg, Survey, works }
+import ../rules/survey { Coverage, Leg, Survey, all_see_neighbors, is_seen, works }
 
 pub fn headline(survey: Survey) -> Text {
+  claim result.starts_with("Every corner is seen")
+    == every corner in farm.corners { is_seen(corner, survey.stations, survey.conditions) }
+
   (unseen, season) = (survey.unseen(), survey.conditions.season.name)
   if unseen.size == survey.corners.size { return "All {unseen.size} corners remain unseen" }
   if unseen.size == 1 { return "Corner {numbers(unseen)} remains unseen in {season}" }
@@ -17,6 +21,9 @@ pub fn headline(survey: Survey) -> Text {
 
 // The line under the headline, which is about the loop.
 pub fn deck(survey: Survey) -> Text {
+  claim result.starts_with("The loop is closed")
+    == (survey.stations.size >= 3 and all_see_neighbors(survey.stations, survey.conditions))
+
   (count, broken) = (survey.stations.size, survey.broken_legs())
   if survey.is_closed {
     return "The loop is closed: each of its {count} stations can see both its neighbors."
