@@ -210,3 +210,29 @@ test "a tab that missed another's save doesn't undo it by changing the season" {
   tab.reload()
   expect tab.is_checked(season_switch) and stations_on(tab) == ["A 410 440"] + draft[1..]
 }
+
+test "the arrow keys stop a station at a wall, and a refused step isn't one to undo" {
+  tab = open_tab("/")
+  for _ in 0..12 { tab.press_in("Station E", "up") }
+  expect stations_on(tab) == draft[..4] + ["E 545 555"]
+  tab.click("Undo")
+  expect stations_on(tab) == draft[..4] + ["E 545 565"]
+  tab.click("Redo")
+  expect stations_on(tab) == draft[..4] + ["E 545 555"]
+}
+
+test "removing a station joins its neighbors" {
+  tab = open_tab("/")
+  tab.press_in("Station B", each("delete", "backspace"))
+  expect text_of(tab, ".legs td:first-child") == "A–C | C–D | D–E | E–A"
+}
+
+test "clearing the map leaves the season and the range alone" {
+  tab = open_tab("/")
+  tab.click(season_switch)
+  tab.type("Instrument range", "1000")
+  tab.click("Clear all")
+  expect tab.is_checked(season_switch) and text_of(tab, "output") == "1,000 ft"
+  expect tab.value("Instrument range") == "1000"
+  expect tab.has_text(css(".method"), "No shot may be longer than 1,000 ft.")
+}
