@@ -10,6 +10,7 @@ test "the first screen names the unseen corners and the broken leg" {
   tab = open_tab("/")
   expect text_of(tab, "h1") == "Corners 1 and 8 remain unseen in winter"
   expect text_of(tab, ".deck") == "The loop of 5 stations is open, because leg E–A can’t be shot."
+  expect tab.is_visible(css(".deck.open"))
   expect text_of(tab, ".corner.unseen") == "1 | 8"
 }
 
@@ -100,6 +101,8 @@ test "a station that the notes call spare really can go" {
   expect text_of(tab, "li.tip") == ""
   click_map(tab, 420, 570)
   expect text_of(tab, "li.tip") == "Station F can go. The plan works in winter without it."
+  expect points_at(tab, "Station F can go", 420, 570)
+  expect not tab.is_visible(css(".deck.open"))
   tab.click("Remove F")
   expect text_of(tab, "h1") == "Every corner is seen in winter, from 5 setups"
   tab.click(season_switch)
@@ -140,6 +143,28 @@ test "the page fits the screen, and a longer headline doesn't shift the map" {
   tab.click(season_switch)
   expect tab.bounding_box(css("#map")).y - tab.bounding_box(css("h1")).y == top
   expect not tab.overflows_horizontally(css("html"))
+}
+
+// This stays in the simulated browser, since Chromium calls a hidden SVG group's parts visible.
+test "the map has six notes at most, and none on a phone" {
+  tab = open_page()
+  tab.type("Instrument range", "200")
+  expect tab.texts(css("#map .note .title")).size == 6
+  tab.resize(390, 900)
+  expect not tab.is_visible(css("#map .note"))
+}
+
+test "a phone lists every note under the map" {
+  tab = open_tab("/")
+  tab.resize(390, 900)
+  tab.type("Instrument range", "200")
+  expect tab.texts(css(".note-list li")).size == 10
+  expect tab.bounding_box(css(".note-list")).height > 100.0
+}
+
+test "the slider offers every range that a plan can have, and no other" {
+  tab = open_tab("/")
+  expect tab.is_visible(css("#range[min='200'][max='1000'][step='10']"))
 }
 
 test "random use never breaks the page" {

@@ -48,6 +48,7 @@ test "the longest loop is listed whole, and an empty one is explained" {
 }
 
 test "the printout has the map and every shot, and none is cut off" {
+  set_time_limit(120s)
   tab = open_tab("/")
   added = each(0, 21)
   for _ in 0..added { tab.click("Add") }
@@ -64,7 +65,11 @@ test "the printout has the map and every shot, and none is cut off" {
   expect text_of(tab, ".corners th") == "Corner | Monument | Winter | Summer"
   expect text_of(tab, ".legs th") == "Leg | Bearing | Feet | Winter | Summer"
   expect text_of(tab, "h1, .deck, .method") == summary and stations_on(tab) == stations
-  expect tab.is_visible(css("#map .leg .clear")) and tab.is_visible(css("#map .strike"))
+
+  // These are measured, since Chromium calls a hidden SVG group's parts visible.
+  for part in [".footprint", ".corner", ".station", ".leg .clear", ".shot .clear", ".strike"] {
+    expect tab.bounding_boxes(css("#map {part}")).all(box => box.width + box.height > 0.0)
+  }
 
   expect not tab.overflows_horizontally(css("html"))
   for part in [".corners", ".legs", ".field-book", "main"] {

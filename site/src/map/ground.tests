@@ -60,3 +60,9 @@ test "the trees have crowns only in summer" {
   tab.click(season_switch)
   expect extents(tab, ".crown").count(it => it[2] - it[0] > 15.0) == trees.size
 }
+
+test "the scale bar is as long as it says" {
+  tab = open_page()
+  bar = extents(tab, ".scale path")[0]
+  expect tab.texts(css(".scale text"))[1] == "200 ft" and (bar[2] - bar[0]).round() == 200.0
+}

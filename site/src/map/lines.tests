@@ -2,7 +2,7 @@
 // expected comes from the proved `sight.look`, and from none of the code that surveys or draws.
 import json
 import random
-import test_tabs { BrowserTab, css, open_blank_tab }
+import test_tabs { BrowserTab, css, open_blank_tab, open_tab }
 import ../helpers { text_of }
 import ../rules/farm { Corner }
 import ../rules/geometry { Line }
@@ -116,5 +116,14 @@ test "the page shows the true lines of any plan" (seed: u16, conditions: Conditi
     0 => expect subject == "Every corner is seen"
     8 => expect subject == "All 8 corners remain unseen"
     else => expect farm.corners.filter(it => subject.contains("{it.number}")) == unseen
+  }
+}
+
+test "each kind of line shows, and each strike has its cross" with test_tabs {
+  tab = open_tab("/")
+  tab.resize(each(390, 1440), 1000)
+  tab.type("Instrument range", "310")
+  for part in [".clear", ".too-far", ".blocked", ".beyond", ".strike path:not(.halo)"] {
+    expect tab.is_visible(css("#map .leg {part}")) and tab.is_visible(css("#map .shot {part}"))
   }
 }

@@ -30,3 +30,10 @@ test "the verdict follows the plan, whichever season the map shows" {
   tab.click("Clear all")
   expect text_of(tab, ".verdict") == "It doesn’t work in either season yet."
 }
+
+test "each inset names its season, and is marked if the plan fails in it" {
+  tab = open_page()
+  expect text_of(tab, ".failing b").lower_ascii() == "winter | summer"
+  drag(tab, (410, 320), (330, 440))
+  expect text_of(tab, ".failing b").lower_ascii() == "summer"
+}
