@@ -33,13 +33,7 @@ pub proof fn a_spoiled_plan_has_a_loss(both: Seasons, corners: [Coverage], legs:
   }
 
   if both.winter.is_complete() and corners.is_empty() and legs.is_empty() {
-    prove every leg in both.winter.legs {
-      can_see(farm.obstacles, both.winter.conditions, leg.shot.line)
-    }
-
-    prove every i, leg in both.summer.legs { leg.shot.line == both.winter.legs[i].shot.line }
     prove every leg in both.summer.legs { not legs.has(leg) }
-    prove every leg in both.summer.legs { leg.shot.is_clear() }
     proof survey.clear_legs_close(both.summer)
     prove both.summer.is_closed
     prove every coverage in both.summer.corners { not corners.has(coverage) }

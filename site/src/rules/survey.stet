@@ -109,10 +109,6 @@ pub fn Survey.unseen(self) -> List<Coverage> {
   claim result.is_empty()
     == every corner in farm.corners { is_seen(corner, @stations, @conditions) }
 
-  prove every i, corner in farm.corners {
-    @corners[i].is_covered() == is_seen(corner, @stations, @conditions)
-  }
-
   @corners.filter(it => not it.is_covered())
 }
 
@@ -186,10 +182,6 @@ pub proof fn clear_legs_close(survey: Survey) {
     }
   } by {
     sight.lines_work_both_ways(farm.obstacles, survey.conditions, leg.shot.station.at, leg.to.at)
-  }
-
-  prove every i, station in survey.stations {
-    if survey.stations.size >= 3 { survey.legs[i].shot.station == station }
   }
 }
 
