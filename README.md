@@ -39,26 +39,40 @@ Decided here:
 
 ## What's proved
 
-The claims are in site/src/rules. They're about calls that return, and don't say that the code never panics.
+The claims are about calls that return, and don't say that the code never panics. None says what a view draws. The files named here are in site/src or its rules/ folder.
 
-- A line is called clear exactly when it's within the range and no point of it touches a footprint that blocks in that season. The arithmetic is exact. A blocked line's strike is the first such point.
-- The brief's three rules hold of every plan, and the list of unseen corners is exact. A loop of three or more whose stations all see their neighbors is always called closed.
-- A clear line is also clear from its other end. One that's clear in summer is clear in winter, and at any longer range.
-- A plan's stations have different letters, are at least 25 ft apart, and are on open ground. Which ground is open is only tested.
-- A move to open, uncrowded ground succeeds and shifts no other station. A move that's refused changes nothing.
+| What's proved | Where the proof stops |
+|-|-|
+| **Lines** (sight, shape). A line is called clear exactly when it's within the range and no point of it touches a footprint that blocks in that season. The arithmetic is exact. A blocked line's strike is the first such point. A clear line is clear from its other end, and one that's clear in summer is clear in winter, and at any longer range. | A footprint is the ground inside all of its edges. That the farm's are convex, so that this is their whole outline, is tested. |
+| **Corners** (survey). Rule 1 holds of every plan, and the list of unseen corners has those and no others. A corner's shot runs to it from a station of the plan, and is the shortest clear one, or else the shortest of all. | Drawing the shot, and rounding its strike and its length to the foot, are tested. |
+| **The loop** (survey). It's called closed exactly when it has three stations or more and each sees both neighbors. Each leg runs from a station to the next. Every leg and shot says truly whether it's clear, too long or blocked, and by what. | Drawing the legs, and the field book's rows, are tested. |
+| **The season** (plan, app, panel/controls). Setting the season or the range moves no station. The handlers of the switch and the slider save only plans with the same stations, and leave a dragged station alone. | This rests on Stet's experimental model of a page, and trusts the few lines of `desk.revise` and `desk.supersede` to save the plan that was compared. A save by another tab still replaces the stations and calls off a drag. That each control sets the value that it shows is tested. |
+| **A delay** (seasons, survey, words/summary). The two seasons' surveys have the plan's stations and range. The verdict is "Yes" exactly when the plan works in both, and "No" exactly when it works only in winter. The corners and legs that summer takes are exactly those that could be shot before and can't now. | Naming those corners and legs in words is tested. |
+| **The headline** (words/summary). It begins "Every corner is seen", and the line under it "The loop is closed", exactly when that's so. | The rest of their words are tested, including the corners' numbers. |
+| **Stations** (plan, farm). A plan's stations have different letters, are at least 25 ft apart, and are on open ground. That's all the ground at least 20 ft inside the map and off the buildings, the hedges and the pond. | That a dragged station slides to open ground *nearby* is tested. |
+| **Changes** (plan). Adding succeeds exactly on open, uncrowded ground while a letter is free, and the station joins where it adds the least walking. A move to such ground succeeds. Adding, moving and removing keep the season, the range, and the other stations' places and order. A change that's refused changes nothing. | Walking is counted in the feet that the page shows, whose rounding is tested. So are the choice of letter, and that the pointer, the keys and the buttons call these rules. |
 
-A suggested plan is checked on every call, by those proved rules, to see every corner and close.
+## What's checked on every call
+
+The proved rules above check these two as the page runs:
+
+- A suggested plan sees every corner and closes, in its season and at the range that's set.
+- The plan works without a station that a note says can go.
 
 ## What's only tested
 
-- All that the page says and draws, including the headline's words, the notes, the distances and the bearings.
-- Dragging, the keys, Undo and saving, and that each control calls the right rule.
-- That the farm's footprints are convex, which they must be to block just where they're drawn.
+- What the page draws, and that each view is given the current plan. For generated plans, every line, strike and unseen corner is read back from the map and the insets, along with the field book's findings and the headline's numbers.
+- That each obstacle is drawn just where it blocks, on the map and the insets.
+- The notes, the distances and the bearings.
+- Dragging, the keys, Undo and saving, with two tabs too.
 - That the search finds a plan at every stop of the slider. It tries only part of a 40 ft grid, so its count isn't always the least possible, and its lines may clear a wall by inches.
-- The lit ground, which is drawn from 720 rays and can be several feet off at a shadow's edge.
+- The lit ground, in both seasons. It's drawn from 720 rays, and is tested to be right to within 10 ft of a shadow's edge, north to south and east to west.
+- That the print styles show the map and every shot, with none cut off.
+
+Nothing checks colors or opacity, the browser's print dialog, or how a printout breaks into sheets.
 
 ## The code
 
-In site/src, rules/ has the geometry, the farm, the plan and the search, and words/ turns their findings into sentences. Neither has vars or views. desk.stet holds the plan, and map/, panel/ and field_book.stet draw it.
+In site/src, rules/ has the geometry, the farm, the plan and the search, and words/ turns their findings into sentences. Neither has vars or views. desk.stet holds the plan, and hand.stet the station that's being dragged. map/, panel/ and field_book.stet draw them.
 
 The page uses Stet's look, icons, toasts, shortcuts, data_table, zoomable, gestures and undo. It leaves out tooltips, since the notes have to show without a hover, and the shortcuts' palette and help sheet, since there are only two commands.
