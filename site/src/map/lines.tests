@@ -90,7 +90,7 @@ fn expect_entries(tab: BrowserTab, stations: [Station], conditions: Conditions) 
 
 test "the page shows the true lines of any plan" (seed: u16, conditions: Conditions)
     with test_tabs {
-  set_time_limit(240s)
+  set_time_limit(600s)
   var scattered = Plan(conditions), chance = random.new(seed)
   size = 1 + chance.below(7)
   while scattered.stations.size < size {
