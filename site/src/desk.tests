@@ -211,6 +211,16 @@ test "a tab that missed another's save doesn't undo it by changing the season" {
   expect tab.is_checked(season_switch) and stations_on(tab) == ["A 410 440"] + draft[1..]
 }
 
+test "a tab that missed another's save doesn't undo it by a click on a station" {
+  tab = open_page()
+  tab.press_in("Station A", "down")
+  stored = tab.stored(:local, "plan") else panic("the move was saved")
+  tab.store(:local, "plan", stored.replace(`"y":330`, `"y":440`), is_heard: false)
+  click_map(tab, 660, 235)
+  tab.reload()
+  expect stations_on(tab) == ["A 410 440"] + draft[1..]
+}
+
 test "the arrow keys stop a station at a wall, and a refused step isn't one to undo" {
   tab = open_tab("/")
   for _ in 0..12 { tab.press_in("Station E", "up") }
