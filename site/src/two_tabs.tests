@@ -1,0 +1,67 @@
+// Each thing that can be done to a plan, while another tab has it open too.
+import json
+import test_tabs { BrowserTab, becomes_true, css, open_tab }
+import ./helpers { click_map, drag, season_switch, stations_on }
+import ./rules/geometry { Point }
+import ./rules/plan { Plan }
+import ./rules/sight { Conditions }
+
+with test_tabs
+
+type Step =
+  | click_station
+  | drag_station
+  | nudge
+  | click_ground
+  | add
+  | remove
+  | clear
+  | borrow
+  | undo
+  | redo
+  | flip_season
+  | set_range
+
+fn take_step(tab: BrowserTab, step: Step) {
+  match step {
+    :click_station => click_map(tab, 660, 235)
+    :drag_station => drag(tab, (660, 235), (600, 200))
+    :nudge => tab.press_in("Station B", "left")
+    :click_ground => click_map(tab, 330, 440)
+    :add => tab.click("Add")
+    :remove => tab.press_in("Station B", "delete")
+    :clear => tab.click("Clear all")
+    :borrow => {
+      expect becomes_true(10s, () => tab.is_visible("Use winter plan"))
+      tab.click("Use winter plan")
+    }
+    :undo => tab.press("ctrl+z")
+    :redo => tab.press("ctrl+shift+z")
+    :flip_season => tab.click(season_switch)
+    :set_range => tab.type("Instrument range", "600")
+  }
+}
+
+// This tab has one step to undo, and one to redo.
+fn tab_in_use(browser: Str) -> BrowserTab {
+  tab = open_tab("/", browser: browser)
+  tab.resize(1440, 1000)
+  for _ in 0..2 { tab.press_in("Station A", "down") }
+  tab.press("ctrl+z")
+  tab
+}
+
+test "a tab that missed another's save goes on to save just what it would have if it had heard" {
+  set_time_limit(120s)
+  step = each(Step.all)
+  points = [Point(400, 450), Point(660, 235), Point(930, 395), Point(810, 670)]
+  theirs = json.encode(Plan.through(points, Conditions { season: :winter, range: 400 }))
+  (awake, frozen) = (tab_in_use("awake"), tab_in_use("frozen"))
+  awake.store(:local, "plan", theirs)
+  frozen.store(:local, "plan", theirs, is_heard: false)
+  for next in [step, :undo] {
+    for tab in [awake, frozen] { take_step(tab, next) }
+    expect frozen.stored(:local, "plan") == awake.stored(:local, "plan")
+    expect stations_on(frozen) == stations_on(awake)
+  }
+}
