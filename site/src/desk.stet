@@ -68,7 +68,7 @@ fn supersede(edit was: Plan, take now: Plan) { was = now }
 
 pub fn choose(choice: Choice) { @chosen = choice }
 
-pub fn pick_up(letter: Letter) { hand.hold(@settled.find(letter)) }
+pub fn pick_up(letter: Letter) { hand.hold(newest_plan().find(letter)) }
 
 // Over another station, the carried one waits at its last good place.
 pub fn carry_to(point: Point) {
@@ -78,48 +78,56 @@ pub fn carry_to(point: Point) {
   hand.hold(trial.find(station.letter))
 }
 
-pub fn set_down() { settle(copy @current) }
+pub fn set_down() { settle(it => it = copy @current) }
 
 pub fn put_back() { hand.hold(none) }
 
 pub fn nudge(letter: Letter, east: Int, south: Int) {
-  station = @settled.find(letter) else return
   choose(:station(letter))
-  var next = @settled
-  next.move(letter, Point(station.at.x + east, station.at.y + south)) catch _ { return }
-  settle(next)
+  settle(it => {
+    station = it.find(letter) else return
+    it.move(letter, Point(station.at.x + east, station.at.y + south))
+  }) catch _ {
+    return
+  }
 }
 
 pub fn add_station(point: Point) -> ignorable Letter? {
-  var next = @settled
-  letter = next.add(point) catch refusal {
+  letter = settle(it => it.add(point)) catch refusal {
     toasts.show(explain(refusal))
     return none
   }
 
-  settle(next)
   choose(:station(letter))
   letter
 }
 
 pub fn remove_station(letter: Letter) {
-  var next = @settled
-  next.remove(letter)
-  settle(next)
+  settle(it => it.remove(letter))
   choose(:nothing)
 }
 
-pub fn clear() { start_from(Plan(@conditions)) }
+pub fn clear() { start_from(Plan(newest_plan().conditions)) }
 
 pub fn start_from(other: Plan) {
-  settle(other)
+  settle(it => it = copy other)
   choose(:nothing)
 }
 
-fn settle(take next: Plan) {
+// Changes the newest saved plan, as one step to undo.
+fn settle<R, E>(change: fn(edit Plan) -> R fails E) -> R fails E {
+  var next = newest_plan()
+  outcome = change(edit next)
   put_back()
   if next.stations != @settled.stations { @history.record(@settled) }
   @saved.set(next)
+  outcome
+}
+
+// A tab that the browser has frozen doesn't hear other tabs' saves, so `settled` may be behind.
+pub fn newest_plan() -> Plan {
+  @saved.read_again()
+  copy @settled
 }
 
 pub type Direction = back | forward
@@ -127,7 +135,7 @@ pub type Direction = back | forward
 // Undo and Redo bring back stations, and leave the season and the range as they're set now.
 pub fn step(direction: Direction) {
   put_back()
-  var restored = copy @settled
+  var restored = newest_plan()
   match direction {
     :back => @history.undo(edit restored)
     :forward => @history.redo(edit restored)

@@ -165,6 +165,15 @@ test "the page still works when its storage is damaged and full" {
   expect stations_on(tab) == ["A 410 330"] + draft[1..] and tab.is_checked(season_switch)
 }
 
+test "changes that can't be saved build on each other, and can be undone" {
+  tab = open_tab("/")
+  tab.press_in("Station A", "down")
+  tab.set_storage_full(true)
+  for _ in 0..3 { tab.click("Add") }
+  tab.click("Undo")
+  expect stations_on(tab).size == 7
+}
+
 test "another tab's work survives this tab's drag and its Undo" {
   (tab, other) = (open_page(), open_page())
   tab.press_in("Station E", "up")

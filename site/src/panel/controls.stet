@@ -26,7 +26,7 @@ pub view SeasonSwitch() {
 
 pub view StationTools() {
   fn add() {
-    letter = desk.add_station(desk.current.vacant_spot()) else return
+    letter = desk.add_station(desk.newest_plan().vacant_spot()) else return
     Window.focus("station-{letter}")
   }
 
