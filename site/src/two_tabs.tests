@@ -1,7 +1,7 @@
 // Each thing that can be done to a plan, while another tab has it open too.
 import json
 import test_tabs { BrowserTab, becomes_true, css, open_tab }
-import ./helpers { click_map, drag, season_switch, stations_on }
+import ./helpers { click_map, draft, drag, season_switch, stations_on }
 import ./rules/geometry { Point }
 import ./rules/plan { Plan }
 import ./rules/sight { Conditions }
@@ -64,4 +64,12 @@ test "a tab that missed another's save goes on to save just what it would have i
     expect frozen.stored(:local, "plan") == awake.stored(:local, "plan")
     expect stations_on(frozen) == stations_on(awake)
   }
+}
+
+test "a cleared plan can still be brought back after another tab flips the season" {
+  (tab, other) = (open_tab("/"), open_tab("/"))
+  tab.click("Clear all")
+  other.click(season_switch)
+  tab.press("ctrl+z")
+  expect stations_on(tab) == draft and tab.is_checked(season_switch)
 }
