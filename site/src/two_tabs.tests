@@ -1,7 +1,7 @@
 // Each thing that can be done to a plan, while another tab has it open too.
 import json
 import test_tabs { BrowserTab, becomes_true, css, open_tab }
-import ./helpers { click_map, draft, drag, season_switch, stations_on }
+import ./helpers { click_map, draft, drag, open_page, season_switch, start_drag, stations_on }
 import ./rules/geometry { Point }
 import ./rules/plan { Plan }
 import ./rules/sight { Conditions }
@@ -72,4 +72,34 @@ test "a cleared plan can still be brought back after another tab flips the seaso
   other.click(season_switch)
   tab.press("ctrl+z")
   expect stations_on(tab) == draft and tab.is_checked(season_switch)
+}
+
+test "another tab's season or range changes nothing about what Undo and Redo bring back" {
+  set_time_limit(120s)
+  step = each(Step.all)
+  (alone, shared) = (tab_in_use("alone"), tab_in_use("shared"))
+  other = open_tab("/", browser: "shared")
+  for i, next in [step, :undo, :undo, :redo] {
+    for tab in [alone, shared] { take_step(tab, next) }
+    take_step(other, if i == 1 { :set_range } else { :flip_season })
+    expect stations_on(shared) == stations_on(alone)
+  }
+}
+
+test "another tab's season or range doesn't move a station that's being dragged" {
+  (tab, other) = (open_page(), open_page())
+  if each(false, true) { take_step(other, :nudge) }
+  start_drag(tab, (410, 320), (330, 440))
+  take_step(other, each(Step.flip_season, Step.set_range))
+  tab.pointer_up()
+  expect stations_on(tab)[0] == "A 330 440" and stations_on(other) == stations_on(tab)
+}
+
+test "another tab takes away Undo exactly when it changes the stations" {
+  set_time_limit(120s)
+  other = tab_in_use("shared")
+  tab = tab_in_use("shared")
+  before = stations_on(tab)
+  take_step(other, each(Step.all))
+  expect tab.is_disabled("Undo") == (stations_on(tab) != before)
 }
