@@ -14,6 +14,9 @@ import ./words/notes { notes_on }
 live saved = storage.slot("plan", first_draft(), on.outside_change: follow_other_tab())
 live settled = @saved.value
 
+// The stations as this tab last saved or heard them, to tell whether another tab has changed any.
+var known_stations = copy @settled.stations
+
 var history = undo.History<Plan>.new()
 
 pub live can_undo = @history.can_undo()
@@ -120,8 +123,13 @@ fn settle<R, E>(change: fn(edit Plan) -> R fails E) -> R fails E {
   outcome = change(edit next)
   put_back()
   if next.stations != @settled.stations { @history.record(@settled) }
-  @saved.set(next)
+  save(next)
   outcome
+}
+
+fn save(next: Plan) {
+  @known_stations = next.stations
+  @saved.set(next)
 }
 
 // A tab that the browser has frozen doesn't hear other tabs' saves, so `settled` may be behind.
@@ -143,11 +151,13 @@ pub fn step(direction: Direction) {
 
   restored.set_season(@conditions.season)
   restored.set_range(@conditions.range)
-  @saved.set(restored)
+  save(restored)
 }
 
-// Undo would now erase the other tab's work.
+// Once another tab has changed the stations, Undo would erase its work.
 fn follow_other_tab() {
+  if @settled.stations == @known_stations { return }
+  @known_stations = @settled.stations
   put_back()
   @history.clear()
 }

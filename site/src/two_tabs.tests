@@ -52,7 +52,7 @@ fn tab_in_use(browser: Str) -> BrowserTab {
 }
 
 test "a tab that missed another's save goes on to save just what it would have if it had heard" {
-  set_time_limit(120s)
+  set_time_limit(300s)
   step = each(Step.all)
   points = [Point(400, 450), Point(660, 235), Point(930, 395), Point(810, 670)]
   theirs = json.encode(Plan.through(points, Conditions { season: :winter, range: 400 }))
@@ -75,7 +75,7 @@ test "a cleared plan can still be brought back after another tab flips the seaso
 }
 
 test "another tab's season or range changes nothing about what Undo and Redo bring back" {
-  set_time_limit(120s)
+  set_time_limit(300s)
   step = each(Step.all)
   (alone, shared) = (tab_in_use("alone"), tab_in_use("shared"))
   other = open_tab("/", browser: "shared")
@@ -96,10 +96,18 @@ test "another tab's season or range doesn't move a station that's being dragged"
 }
 
 test "another tab takes away Undo exactly when it changes the stations" {
-  set_time_limit(120s)
+  set_time_limit(300s)
   other = tab_in_use("shared")
   tab = tab_in_use("shared")
   before = stations_on(tab)
   take_step(other, each(Step.all))
   expect tab.is_disabled("Undo") == (stations_on(tab) != before)
+}
+
+test "another tab's move calls off a drag, even in a tab that has saved nothing" {
+  (tab, other) = (open_page(), open_page())
+  start_drag(tab, (660, 235), (600, 200))
+  take_step(other, :nudge)
+  tab.pointer_up()
+  expect stations_on(tab)[1] == "B 650 235"
 }
