@@ -1,4 +1,4 @@
-import test_tabs { BrowserTab, css, open_tab }
+import test_tabs { BrowserTab, css, open_tab, wait }
 import ./helpers { season_switch, stations_on, text_of }
 
 with test_tabs
@@ -79,6 +79,23 @@ test "the printout has the map and every shot, and none is cut off" {
       expect cell.y >= frame.y and cell.y + cell.height <= frame.y + frame.height
     }
   }
+}
+
+test "a map that's zoomed in still prints every station and corner" {
+  tab = open_tab("/")
+  for _ in 0..2 { tab.click("Zoom in") }
+  wait(1s)
+  tab.set_printing(true)
+  frame = tab.bounding_box(css(".frame"))
+  expect tab.bounding_boxes(css(".station, .corner")).count(it => it.overlaps(frame)) == 13
+}
+
+test "the printout has no shading, since it has no caption to explain it" {
+  tab = open_tab("/")
+  tab.press_in("Station A", "down")
+  expect tab.is_visible(css(".spotlight"))
+  tab.set_printing(true)
+  expect not tab.is_visible(css(".spotlight"))
 }
 
 type FakePrinter {}
