@@ -1,5 +1,5 @@
 import test_tabs { BrowserTab, css, open_tab, wait }
-import ./helpers { season_switch, stations_on, text_of }
+import ./helpers { drag, open_page, season_switch, stations_on, text_of }
 
 with test_tabs
 
@@ -96,6 +96,28 @@ test "the printout has no shading, since it has no caption to explain it" {
   expect tab.is_visible(css(".spotlight"))
   tab.set_printing(true)
   expect not tab.is_visible(css(".spotlight"))
+}
+
+// Where each part of the map is on a letter-size sheet, and how large, to the pixel.
+fn printed_map(tab: BrowserTab) -> List<List<F64>> {
+  tab.resize(720, 960)
+  tab.set_printing(true)
+  frame = tab.bounding_box(css(".frame"))
+  tab.bounding_boxes(css("#map, #map > g, #map :is(.footprint, .strike, .note)"))
+    .map(it => [it.x - frame.x, it.y - frame.y, it.width, it.height].map(pixels => pixels.round()))
+}
+
+test "a plan prints the same, however the map has been zoomed, panned or lit" {
+  set_time_limit(300s)
+  (untouched, tab) = (open_page(), open_page())
+  tab.press_in(each("Station C", "Corner 3"), "enter")
+  for _ in 0..each(0..=2) { tab.click("Zoom in") }
+  if each(false, true) {
+    wait(1s)
+    drag(tab, (700, 420), (600, 350))
+  }
+
+  expect printed_map(tab) == printed_map(untouched)
 }
 
 type FakePrinter {}
