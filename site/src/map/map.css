@@ -9,5 +9,11 @@
   #map { --mark: calc(2.4 / var(--zoom)) }
 }
 
+/* The crew needs the whole farm, however the screen is zoomed. */
+@media print {
+  #map { --mark: 1 }
+  .frame :global(.zoomable-picture) { scale: none !important; translate: none !important; transition: none }
+}
+
 .view-caption { margin: 0.15rem 0 0; font: italic 0.9rem / 1.3 var(--font-heading) }
 .view-caption button { font: inherit; text-decoration: underline }

@@ -12,5 +12,8 @@ text { font-size: 15px; font-weight: 700; fill: var(--paper); text-anchor: middl
 
 .station { cursor: var(--station-cursor, grab); outline: none }
 .corner { cursor: pointer; outline: none }
-.symbol:hover .ring, .chosen .ring { fill: #fff; fill-opacity: 0.55; stroke: var(--ink); stroke-width: 1.5 }
-:is(.station, .corner):focus-visible .ring { stroke: var(--shot); stroke-width: 3 }
+
+@media screen {
+  .symbol:hover .ring, .chosen .ring { fill: #fff; fill-opacity: 0.55; stroke: var(--ink); stroke-width: 1.5 }
+  :is(.station, .corner):focus-visible .ring { stroke: var(--shot); stroke-width: 3 }
+}
