@@ -10,10 +10,14 @@ text { font-size: 15px; font-weight: 700; fill: var(--paper); text-anchor: middl
 .tripod { stroke: var(--ink); stroke-width: 3; stroke-linecap: round }
 .head { fill: var(--ink); stroke: var(--paper); stroke-width: 2 }
 
+/* A station's ring and legs may lie over another marker, so its grip takes their presses. */
+.grip { fill: transparent; scale: var(--mark) }
+.station :is(.ring, .tripod) { pointer-events: none }
+
 .station { cursor: var(--station-cursor, grab); outline: none }
 .corner { cursor: pointer; outline: none }
 
 @media screen {
-  .symbol:hover .ring, .chosen .ring { fill: #fff; fill-opacity: 0.55; stroke: var(--ink); stroke-width: 1.5 }
+  :is(.station, .corner):hover .ring, .chosen .ring { fill: #fff; fill-opacity: 0.55; stroke: var(--ink); stroke-width: 1.5 }
   :is(.station, .corner):focus-visible .ring { stroke: var(--shot); stroke-width: 3 }
 }

@@ -1,7 +1,10 @@
 // The markers for the boundary corners and the stations.
 import ../desk
+import ../rules/farm
+import ../rules/geometry { Line, Point }
 import ../rules/plan { Station }
 import ../rules/survey { Coverage }
+import ./drawing { outline }
 import ./pointer
 
 pub view CornerMarker(coverage: Coverage) {
@@ -65,6 +68,7 @@ pub view StationMarker(station: Station) {
     on.pointerdown={pointer.press_station(station, event)}
     on.pointermove={}
   >
+    <Grip station={station}/>
     <g class="symbol">
       <circle class="ring" r="23"/>
       <path class="tripod" d="M0 0V-20M0 0 17.3 10M0 0-17.3 10"/>
@@ -72,4 +76,29 @@ pub view StationMarker(station: Station) {
       <text>{station.name()}</text>
     </g>
   </g>
+}
+
+// An unseen disk that takes a press which just misses, unless another marker is nearer.
+view Grip(station: Station) {
+  markers = farm.corners.map(it => it.at) + desk.current.stations.map(it => it.at)
+  room = room_round(station.at, markers.filter(at => at != station.at))
+
+  <clipPath id="room-{station.letter}"><polygon points={outline(room)}/></clipPath>
+  <g clip-path="url(#room-{station.letter})"><circle class="grip" r="23"/></g>
+}
+
+// The ground within 60 ft that's nearer to the middle than to the others, measured from the middle.
+// That's enough for the widest grip, which is a phone's.
+fn room_round(middle: Point, others: [Point]) -> List<Point> {
+  lines = others.map(at => Line(middle, at)).filter(line => line.feet() < 120)
+  List.filled_by(24, i => {
+    degrees = F64(i) * 15.0
+    var reach = 60.0
+    for line in lines {
+      facing = (degrees - line.azimuth()).to_radians().cos()
+      if facing > 0.0 { reach = min(reach, line.length() / 2.0 / facing) }
+    }
+
+    Point(0, 0).toward(degrees, reach)
+  })
 }
