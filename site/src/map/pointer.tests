@@ -12,3 +12,23 @@ test "a thumb that rests on the map during a drag adds no station, and doesn't u
   tab.finger_up(finger: 2)
   expect stations_on(tab) == [draft[0], "B 600 160"] + draft[2..]
 }
+
+test "two fingers at once never add a station, wherever they land, and one then still does" {
+  set_time_limit(300s)
+  (tab, map) = (open_page(), css("#map"))
+
+  // Each finger lands on open ground, a corner or a station.
+  first = each((330.0, 440.0), (130.0, 130.0), (410.0, 320.0))
+  for second in [(800.0, 420.0), (1110.0, 400.0), (930.0, 395.0)] {
+    for lifted in [[1, 2], [2, 1]] {
+      tab.finger_down(map, first.0, first.1)
+      tab.finger_down(map, second.0, second.1, finger: 2)
+      for finger in lifted { tab.finger_up(finger: finger) }
+      expect stations_on(tab) == draft
+    }
+  }
+
+  tab.finger_down(map, 330.0, 440.0)
+  tab.finger_up()
+  expect stations_on(tab) == draft + ["F 330 440"]
+}
