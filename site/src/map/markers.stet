@@ -24,7 +24,7 @@ pub view CornerMarker(coverage: Coverage) {
     tabindex="0"
     aria-label="Corner {@corner.number}"
     aria-pressed={@is_chosen}
-    on.pointerdown={event.stop_propagation()}
+    on.pointerdown={pointer.press_corner(event)}
     on.click={toggle()}
     on.keydown.enter={toggle()}
     on.keydown.space.prevent={toggle()}

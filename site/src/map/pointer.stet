@@ -11,11 +11,11 @@ import ../rules/plan { Station }
 data Grip { pointer: Int, east: Int, south: Int }
 
 var grip: Grip? = none
+var finger_on_corner: Int? = none
 var ground_presses = gestures.Pointers.new()
 
 pub fn press_station(station: Station, event: PointerEvent) {
-  // Otherwise the map would pan too.
-  event.stop_propagation()
+  press_marker(event)
   if event.button != 0 or desk.carried is not none { return }
 
   at = point_under(event)
@@ -24,8 +24,22 @@ pub fn press_station(station: Station, event: PointerEvent) {
   desk.choose(:station(station.letter))
 }
 
+pub fn press_corner(event: PointerEvent) {
+  press_marker(event)
+  if event.touch { @finger_on_corner = event.id }
+}
+
+fn press_marker(event: PointerEvent) {
+  // Otherwise the map would pan too.
+  event.stop_propagation()
+
+  // A finger that's already on the ground is now one of two, and so isn't a tap.
+  @ground_presses = gestures.Pointers.new()
+}
+
 pub fn press_ground(event: PointerEvent) {
-  if event.button == 0 and desk.carried is none { @ground_presses.press(event) }
+  is_marker_held = desk.carried is not none or @finger_on_corner is not none
+  if event.button == 0 and not is_marker_held { @ground_presses.press(event) }
 }
 
 pub fn move(event: PointerEvent) {
@@ -48,6 +62,7 @@ pub fn cancel(event: PointerEvent) {
 
 // Returns whether this pointer had a grip on a station.
 fn release(event: PointerEvent) -> Bool {
+  if @finger_on_corner == event.id { @finger_on_corner = none }
   if @grip?.pointer != event.id { return false }
   @grip = none
   true

@@ -1,4 +1,4 @@
-import test_tabs { css }
+import test_tabs { css, wait }
 import ../helpers { draft, open_page, stations_on }
 
 with test_tabs
@@ -25,6 +25,9 @@ test "two fingers at once never add a station, wherever they land, and one then 
       tab.finger_down(map, second.0, second.1, finger: 2)
       for finger in lifted { tab.finger_up(finger: finger) }
       expect stations_on(tab) == draft
+
+      // Any sooner, and the next touch would be a double tap, which zooms the map.
+      wait(1s)
     }
   }
 
