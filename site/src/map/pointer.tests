@@ -1,5 +1,5 @@
 import test_tabs { css, wait }
-import ../helpers { draft, open_page, stations_on }
+import ../helpers { click_map, draft, open_page, stations_on }
 
 with test_tabs
 
@@ -34,4 +34,11 @@ test "two fingers at once never add a station, wherever they land, and one then 
   tab.finger_down(map, 330.0, 440.0)
   tab.finger_up()
   expect stations_on(tab) == draft + ["F 330 440"]
+}
+
+test "the arrow keys nudge a station that a click has just added" {
+  tab = open_page()
+  click_map(tab, 330, 440)
+  tab.press("left")
+  expect stations_on(tab) == draft + ["F 320 440"]
 }
