@@ -95,14 +95,14 @@ pub fn nudge(letter: Letter, east: Int, south: Int) {
   }
 }
 
-pub fn add_station(point: Point) -> ignorable Letter? {
+pub fn add_station(point: Point) {
   letter = settle(it => it.add(point)) catch refusal {
     toasts.show(explain(refusal))
-    return none
+    return
   }
 
   choose(:station(letter))
-  letter
+  Window.focus("station-{letter}")
 }
 
 pub fn remove_station(letter: Letter) {

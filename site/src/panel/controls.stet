@@ -25,10 +25,7 @@ pub view SeasonSwitch() {
 }
 
 pub view StationTools() {
-  fn add() {
-    letter = desk.add_station(desk.newest_plan().vacant_spot()) else return
-    Window.focus("station-{letter}")
-  }
+  fn add() { desk.add_station(desk.newest_plan().vacant_spot()) }
 
   <section>
     <h2>{desk.current.stations.size.with_noun("tripod setup", "tripod setups")}</h2>
