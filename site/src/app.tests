@@ -74,6 +74,13 @@ test "the notes say what's wrong, and what summer will spoil" {
   expect tab.is_visible("Leg B–C is too long. At 314 ft, it’s beyond the instrument’s range.")
 }
 
+test "a strike that's 103.007 feet out is rounded up, like any other distance" {
+  tab = open_tab("/")
+  for _ in 0..5 { tab.press_in("Station A", "shift+right") }
+  expect tab.texts(css(".note-list li"))[2]
+    == "Leg E–A is blocked. It strikes the farmhouse 104 ft out from E."
+}
+
 test "each note's arrow points at what it's about" {
   tab = open_tab("/")
   expect points_at(tab, "Corner 1 is unseen", 130, 130)
