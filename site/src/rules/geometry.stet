@@ -37,6 +37,14 @@ pub fn Line.length(self) -> F64 { F64(@squared_length()).sqrt() }
 // This rounds up, so that a line that's just out of range never reads as being within it.
 pub fn Line.feet(self) -> Int { @length().ceil().to_int() else panic("a length is finite") }
 
+// The feet from the line's start to a share of the way along it, rounded up.
+pub fn Line.feet_to(self, share: Fraction) -> Int {
+  (part, whole) = (i128(share.part), i128(share.whole))
+  scaled_square = @squared_length() * part * part
+  below = Int(scaled_square / (whole * whole)).isqrt()
+  if below * below * whole * whole == scaled_square { below } else { below + 1 }
+}
+
 // The line's direction, in degrees clockwise from north, from 0 up to 360.
 pub fn Line.azimuth(self) -> F64 {
   degrees = F64(@to.x - @from.x).atan2(F64(@from.y - @to.y)).to_degrees()
@@ -68,6 +76,7 @@ pub spec fn is_no_later(a: Fraction, b: Fraction) -> Bool { a.part * b.whole <= 
 
 expect Line(Point(0, 0), Point(300, 400)).feet() == 500
 expect Line(Point(0, 0), Point(500, 1)).feet() == 501
+expect Line(Point(0, 0), Point(300, 400)).feet_to(Fraction { part: 7, whole: 100 }) == 35
 expect Line(Point(10, 20), Point(50, 0)).at(Fraction { part: 1, whole: 4 }) == Point(20, 15)
 expect Point(10, 10).toward(90.0, 5.0) == Point(15, 10)
 expect Point(10, 10).toward(0.0, 5.0) == Point(10, 5)

@@ -50,7 +50,8 @@ fn broken_leg(leg: Leg) -> Note {
   body = if strike.share.part == 0 {
     "Station {shot.station.name()} is under the leaves of the {culprit(strike)}."
   } else {
-    "It strikes the {culprit(strike)} {feet(Line(shot.line.from, target))} out from {shot.station.name()}."
+    distance = shot.line.feet_to(strike.share).with_commas()
+    "It strikes the {culprit(strike)} {distance} ft out from {shot.station.name()}."
   }
 
   Note { title: "Leg {leg.name()} is blocked", body, target, tone: :fault }
