@@ -16,9 +16,16 @@ A newspaper map of a made-up farm, for finding how few tripod setups will see ev
 
 The arrow keys move the focused station 10 ft, or 1 ft with Shift. Delete removes it, Escape calls off a drag, and Ctrl+Z and Ctrl+Shift+Z undo and redo. The plan is saved in the browser.
 
-## An open question
+## Open questions
 
-The brief gives the range for corners, and doesn't say whether it limits the loop's legs. Here it does, since the same instrument has to measure them.
+The brief doesn't settle these.
+
+- **Does the range limit the loop's legs?** Here it does, since the same instrument has to measure them.
+- **Should a line need some clearance?** Here any gap will do, so a suggested plan may clear an obstacle by less than two inches. The search could ask for a foot or two, and might then need more setups.
+- **Can a loop enclose no ground?** Here three stations in a row are called closed, and the search suggests such a loop for summer at 600 ft.
+- **Can a tripod stand in the road, or on a neighbor's land?** Here it can, and most suggested plans have a station off the parcel.
+- **Should a replaced plan be kept?** After Clear all or borrowing a plan, only Undo brings the old one back. Undo is lost on a reload, or when another tab changes the stations.
+- **Should the field book give each station's coordinates?** Here the crew has the map, and the distances to the corners.
 
 ## The rules
 
@@ -36,6 +43,7 @@ Decided here:
 - One shot is drawn to each corner: the shortest clear one, or else the nearest station's. A line that's both blocked and too long is shown as blocked.
 - Distances are shown rounded up to the foot. The map has room for up to six notes.
 - Undo brings back stations, and leaves the season and the range alone. Borrowing a plan switches to its season.
+- The printout has the whole map, without the screen's zoom or shading.
 
 ## What's proved
 
@@ -45,8 +53,8 @@ The claims are about calls that return, and don't say that the code never panics
 |-|-|
 | **Lines** (sight, shape). A line is called clear exactly when it's within the range and no point of it touches a footprint that blocks in that season. The arithmetic is exact. A blocked line's strike is the first such point. A clear line is clear from its other end, and one that's clear in summer is clear in winter, and at any longer range. | A footprint is the ground inside all of its edges. That the farm's are convex, so that this is their whole outline, is tested. |
 | **Corners** (survey). Rule 1 holds of every plan, and the list of unseen corners has those and no others. A corner's shot runs to it from a station of the plan, and is the shortest clear one, or else the shortest of all. | Drawing the shot, and rounding its strike and its length to the foot, are tested. |
-| **The loop** (survey). It's called closed exactly when it has three stations or more and each sees both neighbors. Each leg runs from a station to the next. Every leg and shot says truly whether it's clear, too long or blocked, and by what. | Drawing the legs, and the field book's rows, are tested. |
-| **The season** (plan, app, panel/controls). Setting the season or the range moves no station. The handlers of the switch and the slider save only plans with the same stations, and leave a dragged station alone. | This rests on Stet's experimental model of a page, and trusts the few lines of `desk.revise` and `desk.supersede` to save the plan that was compared. A save by another tab still replaces the stations and calls off a drag. That each control sets the value that it shows is tested. |
+| **The loop** (survey). It's called closed exactly when it has three stations or more and each sees both neighbors. Each leg runs from a station to the next. Every leg and shot says truly whether it's clear, too long or blocked, and by what. | Drawing the legs, the field book's rows, and the insets' "loop closed" are tested. |
+| **The season** (plan, app, panel/controls). Setting the season or the range moves no station. The handlers of the switch and the slider save only plans with the same stations, and leave a dragged station alone. | This rests on Stet's experimental model of a page, and trusts the few lines of `desk.revise` and `desk.supersede` to save the plan that was compared. It doesn't cover what a tab does when another saves. That's tested, and so is that each control sets the value that it shows. |
 | **A delay** (seasons, survey, words/summary). The two seasons' surveys have the plan's stations and range. The verdict is "Yes" exactly when the plan works in both, and "No" exactly when it works only in winter. The corners and legs that summer takes are exactly those that could be shot before and can't now. | Naming those corners and legs in words is tested. |
 | **The headline** (words/summary). It begins "Every corner is seen", and the line under it "The loop is closed", exactly when that's so. | The rest of their words are tested, including the corners' numbers. |
 | **Stations** (plan, farm). A plan's stations have different letters, are at least 25 ft apart, and are on open ground. That's all the ground at least 20 ft inside the map and off the buildings, the hedges and the pond. | That a dragged station slides to open ground *nearby* is tested. |
@@ -64,10 +72,11 @@ The proved rules above check these two as the page runs:
 - What the page draws, and that each view is given the current plan. For generated plans, every line, strike and unseen corner is read back from the map and the insets, along with the field book's findings and the headline's numbers.
 - That each obstacle is drawn just where it blocks, on the map and the insets.
 - The notes, the distances and the bearings.
-- Dragging, the keys, Undo and saving, with two tabs too.
+- Dragging, touch, the keys, Undo and saving.
+- That a tab builds on another's save even if it missed it, and that another tab ends a drag or Undo only by changing the stations.
 - That the search finds a plan at every stop of the slider. It tries only part of a 40 ft grid, so its count isn't always the least possible, and its lines may clear a wall by inches.
 - The lit ground, in both seasons. It's drawn from 720 rays, and is tested to be right to within 10 ft of a shadow's edge, north to south and east to west.
-- That the print styles show the map and every shot, with none cut off.
+- That the print styles show the map and every shot, with none cut off, however the map is zoomed.
 
 Nothing checks colors or opacity, the browser's print dialog, or how a printout breaks into sheets.
 
