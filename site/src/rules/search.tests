@@ -1,10 +1,12 @@
 import ./sight { Range, Season }
 
-fn setups(season: Season, range: Range) -> Int {
+fn suggested(season: Season, range: Range) -> Survey {
   found = fewest_setups(Conditions { season, range }) else panic("no plan was found")
   expect found.conditions == Conditions { season, range }
-  found.stations.size
+  Survey(found.stations, found.conditions)
 }
+
+fn setups(season: Season, range: Range) -> Int { suggested(season, range).stations.size }
 
 // An exhaustive search of a finer grid, made apart from this program, did no better than these.
 test "the search finds the known small plans" {
@@ -18,4 +20,9 @@ test "there's a plan at every stop of the slider, and winter never needs more th
   for range in sight.min_range..=sight.max_range by 10 {
     expect setups(:winter, range) <= setups(:summer, range)
   }
+}
+
+test "at 400 ft, no suggested shot to corner 1 passes 10 inches from the hay barn" {
+  shot = suggested(each(Season.all), 400).corners[0].shot else panic("the plan has stations")
+  expect shot.is_clear() and shot.line.from != Point(320, 400)
 }

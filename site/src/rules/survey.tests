@@ -40,3 +40,8 @@ test "a far station covers a corner that a near one can't see for leaves" {
   expect survey_of(points, season: :summer).corners[2].shot?.station.name() == "B"
   expect not survey_of(points[..1], season: :summer).corners[2].is_covered()
 }
+
+test "in the chief's own plan, a line that passes 10 inches from the hay barn is clear" {
+  survey = survey_of([Point(320, 400)], season: each(Season.all), range: 400)
+  expect survey.corners[0].is_covered() and survey.corners[0].shot?.line.feet() == 331
+}
