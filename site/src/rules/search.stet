@@ -1,4 +1,5 @@
 // Looks for a complete plan with few stations. It only tries a grid, so a person may do better.
+import ./clearance { has_clearance }
 import ./farm
 import ./geometry { Line, Point }
 import ./plan { Plan }
@@ -20,9 +21,20 @@ pub fn fewest_setups(conditions: Conditions) -> Plan? {
       and every corner in farm.corners { is_seen(corner, found.stations, conditions) }
   }
 
+  // Each line that the page draws has 3 ft to spare.
+  claim if result is some(found) { has_room_to_spare(Survey(found.stations, conditions)) }
+
   // The search only proposes. The rules that judge a person's plan have the last word.
   found = Plan.through(try shortest_loop(conditions), conditions) catch _ { return none }
   if Survey(found.stations, conditions).is_complete() { found } else { none }
+}
+
+spec fn has_room_to_spare(drawn: Survey) -> Bool {
+  season = drawn.conditions.season
+  every leg in drawn.legs { has_clearance(farm.obstacles, season, leg.shot.line) }
+    and every coverage in drawn.corners {
+      coverage.shot is some(shot) and has_clearance(farm.obstacles, season, shot.line)
+    }
 }
 
 // `legs_to_corner` has a row for each corner, and in it a count for each spot.
