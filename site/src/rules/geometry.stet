@@ -10,6 +10,10 @@ pub Point is Json
 
 pub data Line { from: Point, to: Point }
 
+// How far one point is from another, each way.
+pub type Span = Int where -8000 <= it <= 8000
+pub data Offset { east: Span, south: Span }
+
 // An exact share of the way along a line, from its start to its end.
 pub data Fraction { part: Int, whole: Int } where 0 <= part <= whole and whole > 0
 
@@ -26,6 +30,8 @@ pub fn Point.toward(self, degrees: F64, feet: F64) -> Point {
 }
 
 pub fn Line.new(from: Point, to: Point) -> Line { Line { from, to } }
+
+pub fn Line.offset(self) -> Offset { Offset { east: @to.x - @from.x, south: @to.y - @from.y } }
 
 pub fn Line.squared_length(self) -> Int {
   (east, south) = (@to.x - @from.x, @to.y - @from.y)
@@ -65,6 +71,13 @@ pub fn Line.middle(self) -> Point { @at(Fraction { part: 1, whole: 2 }) }
 pub fn Line.side_of(self, point: Point) -> Int {
   (@to.x - @from.x) * (point.y - @from.y) - (@to.y - @from.y) * (point.x - @from.x)
 }
+
+pub fn Offset.turned_left(self) -> Offset { Offset { east: @south, south: -@east } }
+
+pub fn Offset.dot(self, other: Offset) -> Int { @east * other.east + @south * other.south }
+
+// How far the point is in this direction, multiplied by the offset's length.
+pub fn Offset.progress(self, point: Point) -> Int { @east * point.x + @south * point.y }
 
 pub fn Fraction.is_at_most(self, other: Fraction) -> Bool {
   claim result == is_no_later(self, other)

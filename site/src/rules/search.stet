@@ -1,5 +1,5 @@
 // Looks for a complete plan with few stations. It only tries a grid, so a person may do better.
-import ./clearance { has_clearance }
+import ./clearance { has_clearance, leaves_room }
 import ./farm
 import ./geometry { Line, Point }
 import ./plan { Plan }
@@ -24,9 +24,18 @@ pub fn fewest_setups(conditions: Conditions) -> Plan? {
   // Each line that the page draws has 3 ft to spare.
   claim if result is some(found) { has_room_to_spare(Survey(found.stations, conditions)) }
 
-  // The search only proposes. The rules that judge a person's plan have the last word.
+  // The search only proposes, and the proved rules have the last word.
   found = Plan.through(try shortest_loop(conditions), conditions) catch _ { return none }
-  if Survey(found.stations, conditions).is_complete() { found } else { none }
+  if is_fit_to_suggest(Survey(found.stations, conditions)) { found } else { none }
+}
+
+fn is_fit_to_suggest(drawn: Survey) -> Bool {
+  season = drawn.conditions.season
+  drawn.is_complete()
+    and drawn.legs.all(leg => leaves_room(farm.obstacles, season, leg.shot.line))
+    and drawn.corners.all(
+      it => it.shot is some(shot) and leaves_room(farm.obstacles, season, shot.line)
+    )
 }
 
 spec fn has_room_to_spare(drawn: Survey) -> Bool {

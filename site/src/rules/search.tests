@@ -1,25 +1,5 @@
+import ./clearance { gap_between }
 import ./sight { Range, Season }
-
-fn distance_to(line: Line, point: Point) -> F64 {
-  to_point = Line(line.from, point)
-  angle = (to_point.azimuth() - line.azimuth()).to_radians()
-  (along, aside) = (to_point.length() * angle.cos(), to_point.length() * angle.sin())
-  (along - along.clamp(0.0, line.length())).hypot(aside)
-}
-
-// The least gap between a clear line and anything that blocks.
-fn least_gap(line: Line, season: Season) -> F64 {
-  edges = farm.obstacles
-    .filter(it => it.kind != :trees or season == :summer)
-    .flat_map(it => it.shape.edges)
-  var least = F64(farm.width)
-  for edge in edges {
-    for end in [line.from, line.to] { least = min(least, distance_to(edge, end)) }
-    least = min(least, distance_to(line, edge.from))
-  }
-
-  least
-}
 
 // Every plan that a test asks for is measured here, by trigonometry that the search doesn't use.
 fn suggested(season: Season, range: Range) -> Survey {
@@ -28,7 +8,9 @@ fn suggested(season: Season, range: Range) -> Survey {
   drawn = Survey(found.stations, found.conditions)
   expect drawn.is_complete()
   for shot in drawn.legs.map(it => it.shot) + drawn.corners.filter_map(it => it.shot) {
-    expect least_gap(shot.line, season) > 3.0 - 1e-9
+    for obstacle in farm.obstacles.filter(it => it.kind != :trees or season == :summer) {
+      expect gap_between(obstacle.shape, shot.line) > 3.0 - 1e-9
+    }
   }
 
   drawn

@@ -1,4 +1,5 @@
 // A grid of places where a tripod could stand, and what can be seen from each.
+import ./clearance { leaves_room }
 import ./farm
 import ./geometry { Line, Point }
 import ./sight { Conditions }
@@ -12,11 +13,11 @@ pub data Spot { at: Point, corners: Int, neighbors: List<Int> = [] }
 pub fn Spot.sees(self, corner: Int) -> Bool { @corners & (1 << corner) != 0 }
 
 pub fn scout(conditions: Conditions) -> List<Spot> {
-  points = grid()
+  points = grid().filter(at => not has_narrow_shot(at, conditions))
   var spots = points.map(at => Spot { at, corners: corners_seen(at, conditions) })
   for i, from in points {
     for j in i + 1..points.size {
-      if not is_clear(Line(from, points[j]), conditions) { continue }
+      if not is_usable(Line(from, points[j]), conditions) { continue }
       spots[i].neighbors.push(j)
       spots[j].neighbors.push(i)
     }
@@ -61,13 +62,20 @@ fn grid() -> List<Point> {
 fn corners_seen(from: Point, conditions: Conditions) -> Int {
   var bits = 0
   for i, corner in farm.corners {
-    if is_clear(Line(from, corner.at), conditions) { bits |= 1 << i }
+    if is_usable(Line(from, corner.at), conditions) { bits |= 1 << i }
   }
 
   bits
 }
 
+// The page draws the shortest clear shot to a corner, even if another station has a wider one. So
+// a spot that sees any corner with too little to spare is no place for a station.
+fn has_narrow_shot(from: Point, conditions: Conditions) -> Bool {
+  shots = farm.corners.map(it => Line(from, it.at)).filter(line => conditions.reaches(line))
+  shots.any(line => not is_usable(line, conditions) and sight.look(farm.obstacles, conditions, line) == :clear)
+}
+
 // The range is tried first because that's quick, and rules out most pairs.
-fn is_clear(line: Line, conditions: Conditions) -> Bool {
-  conditions.reaches(line) and sight.look(farm.obstacles, conditions, line) == :clear
+fn is_usable(line: Line, conditions: Conditions) -> Bool {
+  conditions.reaches(line) and leaves_room(farm.obstacles, conditions.season, line)
 }
