@@ -1,6 +1,14 @@
 import ./clearance { gap_between }
 import ./sight { Range, Season }
 
+// The smaller angle between the two legs at each station, in degrees.
+fn angles_of(drawn: Survey) -> List<F64> {
+  azimuths = drawn.legs.map(leg => leg.shot.line.azimuth())
+  List.filled_by(azimuths.size, i => {
+    ((azimuths[(i + 1) % azimuths.size] - azimuths[i]).abs() - 180.0).abs()
+  })
+}
+
 // Every plan that a test asks for is measured here, by trigonometry that the search doesn't use.
 fn suggested(season: Season, range: Range) -> Survey {
   found = fewest_setups(Conditions { season, range }) else panic("no plan was found")
@@ -35,4 +43,10 @@ test "there's a plan at every stop of the slider, and winter never needs more th
 test "at 400 ft, no suggested shot to corner 1 passes 10 inches from the hay barn" {
   shot = suggested(each(Season.all), 400).corners[0].shot else panic("the plan has stations")
   expect shot.is_clear() and shot.line.from != Point(320, 400)
+}
+
+test "the summer plans at 600 and 650 ft don't double back" {
+  drawn = suggested(:summer, each(600, 650))
+  expect drawn.stations.size <= 4
+  for angle in angles_of(drawn) { expect angle >= 20.0 }
 }

@@ -45,3 +45,9 @@ test "in the chief's own plan, a line that passes 10 inches from the hay barn is
   survey = survey_of([Point(320, 400)], season: each(Season.all), range: 400)
   expect survey.corners[0].is_covered() and survey.corners[0].shot?.line.feet() == 331
 }
+
+test "in the chief's own plan, three stations in a row can close" {
+  row = [Point(640, 680), Point(640, 80), Point(640, 320)]
+  survey = survey_of(row, season: :summer, range: 600)
+  expect survey.is_closed and survey.unseen().is_empty()
+}
