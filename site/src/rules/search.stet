@@ -24,6 +24,18 @@ pub fn fewest_setups(conditions: Conditions) -> Plan? {
   // Each line that the page draws has 3 ft to spare.
   claim if result is some(found) { has_room_to_spare(Survey(found.stations, conditions)) }
 
+  // The loop never doubles back.
+  claim if result is some(found) {
+    every i, station in found.stations {
+      size = found.stations.size
+      is_wide_angle(
+        found.stations[(i + size - 1) % size].at,
+        station.at,
+        found.stations[(i + 1) % size].at,
+      )
+    }
+  }
+
   // The search only proposes, and the proved rules have the last word.
   found = Plan.through(try shortest_loop(conditions), conditions) catch _ { return none }
   if is_fit_to_suggest(Survey(found.stations, conditions)) { found } else { none }
@@ -44,6 +56,12 @@ spec fn has_room_to_spare(drawn: Survey) -> Bool {
     and every coverage in drawn.corners {
       coverage.shot is some(shot) and has_clearance(farm.obstacles, season, shot.line)
     }
+}
+
+// Whether the two legs at a station make 20° or more. The tangent of 20° is just under 0.364.
+fn is_wide_angle(previous: Point, station: Point, next: Point) -> Bool {
+  (back, ahead) = (Line(station, previous), Line(station, next))
+  1000 * back.side_of(next).abs() >= 364 * back.offset().dot(ahead.offset())
 }
 
 // `legs_to_corner` has a row for each corner, and in it a count for each spot.

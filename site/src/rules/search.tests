@@ -15,6 +15,7 @@ fn suggested(season: Season, range: Range) -> Survey {
   expect found.conditions == Conditions { season, range }
   drawn = Survey(found.stations, found.conditions)
   expect drawn.is_complete()
+  for angle in angles_of(drawn) { expect angle >= 20.0 }
   for shot in drawn.legs.map(it => it.shot) + drawn.corners.filter_map(it => it.shot) {
     for obstacle in farm.obstacles.filter(it => it.kind != :trees or season == :summer) {
       expect gap_between(obstacle.shape, shot.line) > 3.0 - 1e-9
@@ -49,4 +50,16 @@ test "the summer plans at 600 and 650 ft don't double back" {
   drawn = suggested(:summer, each(600, 650))
   expect drawn.stations.size <= 4
   for angle in angles_of(drawn) { expect angle >= 20.0 }
+}
+
+test "an angle is wide from 20° up to going straight on, whichever way it faces or turns" {
+  station = Point(600, 400)
+  for facing in 0..360 by 7 {
+    for angle in [0.0, 10.0, 19.9, 20.1, 90.0, 160.1, 180.0] {
+      back = station.toward(F64(facing), 1000.0)
+      ahead = station.toward(F64(facing) + angle, 2000.0)
+      expect is_wide_angle(back, station, ahead) == (angle >= 20.0)
+      expect is_wide_angle(ahead, station, back) == (angle >= 20.0)
+    }
+  }
 }
