@@ -2,7 +2,7 @@
 import ./clearance { has_clearance, leaves_room }
 import ./farm
 import ./geometry { Line, Point }
-import ./plan { Plan }
+import ./plan { Plan, Station }
 import ./sight { Conditions }
 import ./spots { Spot, legs_to_see, scout }
 import ./survey { Survey, all_see_neighbors, is_seen }
@@ -25,16 +25,7 @@ pub fn fewest_setups(conditions: Conditions) -> Plan? {
   claim if result is some(found) { has_room_to_spare(Survey(found.stations, conditions)) }
 
   // The loop never doubles back.
-  claim if result is some(found) {
-    every i, station in found.stations {
-      size = found.stations.size
-      is_wide_angle(
-        found.stations[(i + size - 1) % size].at,
-        station.at,
-        found.stations[(i + 1) % size].at,
-      )
-    }
-  }
+  claim if result is some(found) { has_wide_angles(found.stations) }
 
   // The search only proposes, and the proved rules have the last word.
   found = Plan.through(try shortest_loop(conditions), conditions) catch _ { return none }
@@ -44,6 +35,7 @@ pub fn fewest_setups(conditions: Conditions) -> Plan? {
 fn is_fit_to_suggest(drawn: Survey) -> Bool {
   season = drawn.conditions.season
   drawn.is_complete()
+    and has_wide_angles(drawn.stations)
     and drawn.legs.all(leg => leaves_room(farm.obstacles, season, leg.shot.line))
     and drawn.corners.all(
       it => it.shot is some(shot) and leaves_room(farm.obstacles, season, shot.line)
@@ -58,6 +50,16 @@ spec fn has_room_to_spare(drawn: Survey) -> Bool {
     }
 }
 
+fn has_wide_angles(stations: [Station]) -> Bool {
+  for i, station in stations {
+    previous = stations[(i + stations.size - 1) % stations.size]
+    next = stations[(i + 1) % stations.size]
+    if not is_wide_angle(previous.at, station.at, next.at) { return false }
+  }
+
+  true
+}
+
 // Whether the two legs at a station make 20° or more. The tangent of 20° is just under 0.364.
 fn is_wide_angle(previous: Point, station: Point, next: Point) -> Bool {
   (back, ahead) = (Line(station, previous), Line(station, next))
@@ -67,7 +69,8 @@ fn is_wide_angle(previous: Point, station: Point, next: Point) -> Bool {
 // `legs_to_corner` has a row for each corner, and in it a count for each spot.
 data Terrain { spots: List<Spot>, legs_to_corner: List<List<Int>>, range: Int }
 
-// `dead_ends` has, for a spot and the corners seen so far, the most legs that were too few.
+// `dead_ends` has, for a spot and the corners seen so far, the most legs that were too few. It
+// ignores the way in, so it can hide a loop that would have turned more widely there.
 data Walk { route: List<Int>, dead_ends: List<u8> }
 
 fn shortest_loop(conditions: Conditions) -> List<Point>? {
@@ -107,13 +110,17 @@ fn Terrain.starts(self) -> List<Int> {
 fn Walk.finish(edit self, terrain: Terrain, seen: Int, legs_left: Int) -> Bool {
   (home, here) = (@route[0], @route[@route.size - 1])
   if legs_left == 1 {
-    return seen == all_corners and terrain.spots[here].neighbors.has(home)
+    return seen == all_corners
+      and terrain.spots[here].neighbors.has(home)
+      and terrain.can_turn(@route[@route.size - 2], here, home)
+      and terrain.can_turn(here, home, @route[1])
   }
 
   for next in terrain.spots[here].neighbors {
     seen_next = seen | terrain.spots[next].corners
     state = (next << corner_count) | seen_next
     if @dead_ends[state] >= legs_left or @route.has(next) { continue }
+    if here != home and not terrain.can_turn(@route[@route.size - 2], here, next) { continue }
     @dead_ends[state] = u8(legs_left)
     if not terrain.might_close(next, home, seen_next, legs_left - 1) { continue }
 
@@ -123,6 +130,10 @@ fn Walk.finish(edit self, terrain: Terrain, seen: Int, legs_left: Int) -> Bool {
   }
 
   false
+}
+
+fn Terrain.can_turn(self, previous: Int, here: Int, next: Int) -> Bool {
+  is_wide_angle(@spots[previous].at, @spots[here].at, @spots[next].at)
 }
 
 // Whether there are enough legs to get home, and to pass each unseen corner taken by itself.
