@@ -47,3 +47,9 @@ test "a saved plan reads back, unless it has been edited to break a rule" {
     expect json.try_decode<Plan>(saved.replace(from, to)) is none
   }
 }
+
+test "the chief's own station may stand in the road" {
+  var plan = triangle()
+  letter = plan.add(Point(600, 760))
+  expect plan.find(letter)?.at == Point(600, 760)
+}

@@ -63,3 +63,7 @@ test "an angle is wide from 20° up to going straight on, whichever way it faces
     }
   }
 }
+
+test "the winter plan at 450 ft has no station on Tamarack Road" {
+  expect not suggested(:winter, 450).stations.map(it => it.at).has(Point(600, 760))
+}
