@@ -13,7 +13,7 @@
 
 .verge { fill: none; stroke: #c9c2b2; stroke-linecap: round; --edge: 2px }
 .paving { fill: none; stroke: #f7f4ec; stroke-linecap: round; --edge: 0px }
-.road { stroke-width: calc(24px + var(--edge)) }
+.road { stroke-width: calc(var(--paving) + var(--edge)) }
 .lane { stroke-width: calc(11px + var(--edge)) }
 
 .footprint { stroke-linejoin: round }

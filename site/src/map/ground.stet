@@ -1,11 +1,16 @@
 // The base map. None of it depends on the plan, and the style sheet dresses it for the season.
 import ../rules/farm
+import ../rules/road
 import ../rules/sight { Obstacle }
 import ./drawing { Tree, outline }
 import ./place_names
 
 const trees = farm.obstacles.filter(it => it.kind == :trees).flat_map(drawing.trees_in)
 const boundary = outline(farm.corners.map(corner => corner.at))
+
+const road_path = road.center_line
+  .map(it => "M{outline([it.from])}C{outline([it.first, it.second, it.to])}")
+  .join("")
 
 pub view Ground() {
   <g aria-hidden="true">
@@ -78,7 +83,7 @@ view Contours() {
 
 view Roads() {
   <path class="lane" d="M565 750C560 690 592 640 590 570S606 490 600 455"/>
-  <path class="road" d="M-10 708C200 728 420 750 600 750S1000 735 1210 716"/>
+  <path class="road" d={road_path} style.--paving="{road.paving_width}px"/>
 }
 
 view Footprint(obstacle: Obstacle) {

@@ -1,5 +1,6 @@
 import test_tabs { BrowserTab, css, open_tab }
-import ../helpers { open_page, season_switch }
+import ../helpers { open_page, point, season_switch }
+import ../rules/geometry { Point }
 import ../rules/shape { Shape }
 
 with test_tabs
@@ -65,4 +66,19 @@ test "the scale bar is as long as it says" {
   tab = open_page()
   bar = extents(tab, ".scale path")[0]
   expect tab.texts(css(".scale text"))[1] == "200 ft" and (bar[2] - bar[0]).round() == 200.0
+}
+
+test "the browser draws the road's paving just where the search finds it" {
+  set_time_limit(120s)
+  tab = open_page()
+  for x in [20, 280, 520, 640, 900, 1180] {
+    paved = List.filled_by(100, i => 690 + i).filter(y => road.is_paved(Point(x, y)))
+    (north, south) = (paved[0], paved[paved.size - 1])
+
+    // The pointer lands on a whole pixel, so it stays a foot or so from each edge.
+    for y in [north - 2, north + 1, south - 1, south + 2] {
+      point(tab, x, y)
+      expect (tab.count(css(".paving .road:hover")) == 1) == paved.has(y)
+    }
+  }
 }

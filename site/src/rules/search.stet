@@ -3,6 +3,7 @@ import ./clearance { has_clearance, leaves_room }
 import ./farm
 import ./geometry { Line, Point }
 import ./plan { Plan, Station }
+import ./road
 import ./sight { Conditions }
 import ./spots { Spot, legs_to_see, scout }
 import ./survey { Survey, all_see_neighbors, is_seen }
@@ -26,6 +27,11 @@ pub fn fewest_setups(conditions: Conditions) -> Plan? {
 
   // The loop never doubles back.
   claim if result is some(found) { has_wide_angles(found.stations) }
+
+  // No tripod stands in traffic.
+  claim if result is some(found) {
+    every station in found.stations { not road.is_paved(station.at) }
+  }
 
   // The search only proposes, and the proved rules have the last word.
   found = Plan.through(try shortest_loop(conditions), conditions) catch _ { return none }

@@ -15,6 +15,7 @@ fn suggested(season: Season, range: Range) -> Survey {
   expect found.conditions == Conditions { season, range }
   drawn = Survey(found.stations, found.conditions)
   expect drawn.is_complete()
+  for station in drawn.stations { expect not road.is_paved(station.at) }
   for angle in angles_of(drawn) { expect angle >= 20.0 }
   for shot in drawn.legs.map(it => it.shot) + drawn.corners.filter_map(it => it.shot) {
     for obstacle in farm.obstacles.filter(it => it.kind != :trees or season == :summer) {

@@ -72,7 +72,10 @@ fn corners_seen(from: Point, conditions: Conditions) -> Int {
 // a spot that sees any corner with too little to spare is no place for a station.
 fn has_narrow_shot(from: Point, conditions: Conditions) -> Bool {
   shots = farm.corners.map(it => Line(from, it.at)).filter(line => conditions.reaches(line))
-  shots.any(line => not is_usable(line, conditions) and sight.look(farm.obstacles, conditions, line) == :clear)
+  shots.any(
+    line => not is_usable(line, conditions)
+      and sight.look(farm.obstacles, conditions, line) == :clear
+  )
 }
 
 // The range is tried first because that's quick, and rules out most pairs.
