@@ -42,6 +42,7 @@ fn is_fit_to_suggest(drawn: Survey) -> Bool {
   season = drawn.conditions.season
   drawn.is_complete()
     and has_wide_angles(drawn.stations)
+    and drawn.stations.all(station => not road.is_paved(station.at))
     and drawn.legs.all(leg => leaves_room(farm.obstacles, season, leg.shot.line))
     and drawn.corners.all(
       it => it.shot is some(shot) and leaves_room(farm.obstacles, season, shot.line)

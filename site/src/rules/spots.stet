@@ -2,9 +2,12 @@
 import ./clearance { leaves_room }
 import ./farm
 import ./geometry { Line, Point }
+import ./road
 import ./sight { Conditions }
 
 pub const spacing = 40
+
+const grid = lay_grid()
 
 // `corners` has a bit for each corner in view. `neighbors` has the positions of the other spots in
 // view, with the farthest first.
@@ -13,7 +16,7 @@ pub data Spot { at: Point, corners: Int, neighbors: List<Int> = [] }
 pub fn Spot.sees(self, corner: Int) -> Bool { @corners & (1 << corner) != 0 }
 
 pub fn scout(conditions: Conditions) -> List<Spot> {
-  points = grid().filter(at => not has_narrow_shot(at, conditions))
+  points = grid.filter(at => not has_narrow_shot(at, conditions))
   var spots = points.map(at => Spot { at, corners: corners_seen(at, conditions) })
   for i, from in points {
     for j in i + 1..points.size {
@@ -47,7 +50,7 @@ pub fn legs_to_see(spots: [Spot], corner: Int) -> List<Int> {
   legs
 }
 
-fn grid() -> List<Point> {
+fn lay_grid() -> List<Point> {
   var points = List<Point>()
   for x in spacing..farm.width by spacing {
     for y in spacing..farm.height by spacing { points.push(Point(x, y)) }
@@ -55,7 +58,7 @@ fn grid() -> List<Point> {
 
   // A station right beside a corner would hide its marker.
   points.filter(
-    at => farm.is_open_ground(at) and farm.corners.all(it => Line(at, it.at).feet() > 30)
+    at => farm.is_open_ground(at) and not road.is_paved(at) and farm.corners.all(it => Line(at, it.at).feet() > 30)
   )
 }
 
