@@ -95,14 +95,15 @@ pub fn nudge(letter: Letter, east: Int, south: Int) {
   }
 }
 
-pub fn add_station(point: Point) {
+pub fn add_station(point: Point) -> Letter? {
   letter = settle(it => it.add(point)) catch refusal {
     toasts.show(explain(refusal))
-    return
+    return none
   }
 
   choose(:station(letter))
   Window.focus("station-{letter}")
+  letter
 }
 
 pub fn remove_station(letter: Letter) {

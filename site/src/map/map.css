@@ -1,9 +1,12 @@
-/* --mark keeps the markers and lines a handy size, however large the map is drawn. */
+/* --mark keeps the markers and lines a handy size, however large the map is drawn. viewport.stet has the same sizes. */
 #map { display: block; width: 100%; height: auto; user-select: none; touch-action: none; cursor: crosshair; --mark: calc(1 / var(--zoom)) }
 .carrying { --station-cursor: grabbing }
 
 /* The buttons go under the map, where they can't cover a corner or a station. */
 .frame :global(.zoomable-buttons) { inset: calc(100% + 0.35rem) 0 auto auto }
+
+/* The map follows a marker at once. If it glided, a held arrow key would outrun it. */
+.frame:has(#map:focus-within) :global(.zoomable-picture) { transition: none }
 
 @media screen and (max-width: 44rem) {
   #map { --mark: calc(2.4 / var(--zoom)) }

@@ -1,5 +1,4 @@
 // The map, a layer at a time. One unit of the drawing is one foot.
-import extra/zoomable { Zoom, Zoomable }
 import ../desk
 import ../rules/farm
 import ./annotations { Annotations }
@@ -9,19 +8,18 @@ import ./lines { SightLines }
 import ./markers { CornerMarker, StationMarker }
 import ./pointer
 import ./spotlight { Spotlight }
+import ./viewport { Viewport }
 
 pub view FarmMap() {
-  var zoom = Zoom.new()
-
   <div
     class="frame"
     class.carrying={desk.carried is not none}
-    style.--zoom={@zoom.scale}
+    style.--zoom={viewport.zoom.scale}
     on.pointermove={pointer.move(event)}
     on.pointerup={pointer.lift(event)}
     on.pointercancel={pointer.cancel(event)}
   >
-    <Zoomable label="Map of the farm" zoom={edit @zoom} most={4.0}><Layers/></Zoomable>
+    <Viewport><Layers/></Viewport>
   </div>
 }
 

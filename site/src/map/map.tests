@@ -128,3 +128,16 @@ test "a mouse or a finger at the frame's edge doesn't shift the map, even after 
   expect tab.is_focused(if x == 660 { "Station B" } else { "Station F" })
   expect box_of(tab, "#map") == before
 }
+
+test "tabbing to a marker that's out of the frame doesn't scroll the page off the map" {
+  set_time_limit(120s)
+  tab = open_page()
+  zoom_in(tab, 2)
+  tab.scroll_by(css("html"), 0.0, each(0.0, 100.0))
+  wait(1s)
+  frame = tab.bounding_box(css(".frame"))
+  for name in ["Station D", "Station B", "Corner 5", "Corner 1"] {
+    tab_to(tab, name)
+    expect tab.bounding_box(css(".frame")) == frame
+  }
+}

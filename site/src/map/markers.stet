@@ -2,10 +2,14 @@
 import ../desk
 import ../rules/farm
 import ../rules/geometry { Line, Point }
-import ../rules/plan { Station }
+import ../rules/plan { Letter, Station }
 import ../rules/survey { Coverage }
 import ./drawing { outline }
 import ./pointer
+import ./viewport
+
+const corner_radius = 21
+const station_radius = 23
 
 pub view CornerMarker(coverage: Coverage) {
   live corner = coverage.corner
@@ -16,6 +20,7 @@ pub view CornerMarker(coverage: Coverage) {
   }
 
   <g
+    id="corner-{@corner.number}"
     class="corner"
     class.unseen={not coverage.is_covered()}
     transform="translate({@corner.at.x} {@corner.at.y})"
@@ -24,13 +29,14 @@ pub view CornerMarker(coverage: Coverage) {
     tabindex="0"
     aria-label="Corner {@corner.number}"
     aria-pressed={@is_chosen}
+    on.focus={if not pointer.gave_focus() { viewport.show("corner-{@corner.number}", @corner.at, corner_radius) }}
     on.pointerdown={pointer.press_corner(event)}
     on.click={toggle()}
     on.keydown.enter={toggle()}
     on.keydown.space.prevent={toggle()}
   >
     <g class="symbol">
-      <circle class="ring" r="21"/>
+      <circle class="ring" r={corner_radius}/>
       <rect x="-10" y="-10" width="20" height="20"/>
       <text>"{@corner.number}"</text>
     </g>
@@ -38,14 +44,19 @@ pub view CornerMarker(coverage: Coverage) {
 }
 
 pub view StationMarker(station: Station) {
+  fn nudge(east: Int, south: Int) {
+    desk.nudge(station.letter, east, south)
+    show_station(station.letter)
+  }
+
   fn press(event: KeyEvent) {
     if event.ctrl or event.meta or event.alt { return }
     step = if event.shift { 1 } else { 10 }
     match event.key {
-      "ArrowLeft" => desk.nudge(station.letter, -step, 0)
-      "ArrowRight" => desk.nudge(station.letter, step, 0)
-      "ArrowUp" => desk.nudge(station.letter, 0, -step)
-      "ArrowDown" => desk.nudge(station.letter, 0, step)
+      "ArrowLeft" => nudge(-step, 0)
+      "ArrowRight" => nudge(step, 0)
+      "ArrowUp" => nudge(0, -step)
+      "ArrowDown" => nudge(0, step)
       "Enter" | " " => desk.choose(:station(station.letter))
       "Delete" | "Backspace" => desk.remove_station(station.letter)
       else => return
@@ -64,18 +75,24 @@ pub view StationMarker(station: Station) {
     tabindex="0"
     aria-label="Station {station.name()}"
     aria-describedby="how-to"
+    on.focus={if not pointer.gave_focus() { show_station(station.letter) }}
     on.keydown={press(event)}
     on.pointerdown={pointer.press_station(station, event)}
     on.pointermove={}
   >
     <Grip station={station}/>
     <g class="symbol">
-      <circle class="ring" r="23"/>
+      <circle class="ring" r={station_radius}/>
       <path class="tripod" d="M0 0V-20M0 0 17.3 10M0 0-17.3 10"/>
       <circle class="head" r="13"/>
       <text>{station.name()}</text>
     </g>
   </g>
+}
+
+pub fn show_station(letter: Letter) {
+  station = desk.current.find(letter) else return
+  viewport.show("station-{letter}", station.at, station_radius)
 }
 
 // An unseen disk that takes a press which just misses, unless another marker is nearer.
@@ -84,7 +101,7 @@ view Grip(station: Station) {
   room = room_round(station.at, markers.filter(at => at != station.at))
 
   <clipPath id="room-{station.letter}"><polygon points={outline(room)}/></clipPath>
-  <g clip-path="url(#room-{station.letter})"><circle class="grip" r="23"/></g>
+  <g clip-path="url(#room-{station.letter})"><circle class="grip" r={station_radius}/></g>
 }
 
 // The ground within 60 ft that's nearer to the middle than to the others, measured from the middle.

@@ -4,7 +4,7 @@ import extra/gestures
 import ../desk
 import ../rules/farm
 import ../rules/geometry { Point }
-import ../rules/plan { Station }
+import ../rules/plan { Letter, Station }
 
 // The pointer that carries a station, and how far the station's middle is from it, so that the
 // station doesn't jump when it's picked up by its edge.
@@ -13,6 +13,9 @@ data Grip { pointer: Int, east: Int, south: Int }
 var grip: Grip? = none
 var finger_on_corner: Int? = none
 var ground_presses = gestures.Pointers.new()
+
+// The station that a click or a tap has added, until it gets the focus.
+var just_added: Letter? = none
 
 pub fn press_station(station: Station, event: PointerEvent) {
   press_marker(event)
@@ -52,12 +55,18 @@ pub fn move(event: PointerEvent) {
 
 pub fn lift(event: PointerEvent) {
   if release(event) { desk.set_down() }
-  if @ground_presses.lift(event) { desk.add_station(point_under(event)) }
+  if @ground_presses.lift(event) { @just_added = desk.add_station(point_under(event)) }
 }
 
 pub fn cancel(event: PointerEvent) {
   if release(event) { desk.put_back() }
   @ground_presses.cancel(event)
+}
+
+// A marker asks this as it gets the focus, so that the map never slides from under a press. The
+// browser's answer isn't enough, since it can credit the keys with a station that a tap added.
+pub fn gave_focus() -> Bool {
+  @just_added.take() is not none or not page.exists("#map :focus-visible")
 }
 
 // Returns whether this pointer had a grip on a station.

@@ -2,6 +2,7 @@
 import icons { Icon }
 import ../desk
 import ../hand
+import ../map/markers { show_station }
 import ../rules/sight
 
 pub view SeasonSwitch() {
@@ -25,7 +26,10 @@ pub view SeasonSwitch() {
 }
 
 pub view StationTools() {
-  fn add() { desk.add_station(desk.newest_plan().vacant_spot()) }
+  fn add() {
+    letter = desk.add_station(desk.newest_plan().vacant_spot()) else return
+    show_station(letter)
+  }
 
   <section>
     <h2>{desk.current.stations.size.with_noun("tripod setup", "tripod setups")}</h2>
