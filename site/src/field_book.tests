@@ -1,5 +1,6 @@
 import test_tabs { BrowserTab, css, open_tab, wait }
-import ./helpers { drag, open_page, season_switch, stations_on, text_of }
+import ./helpers { drag, open_page, open_plan, season_switch, stations_on, text_of }
+import ./rules/geometry { Point }
 
 with test_tabs
 
@@ -36,6 +37,11 @@ test "a leg through the woodlot is clear only in the winter column" {
   tab = open_tab("/")
   for _ in 0..3 { tab.press_in("Station B", "up") }
   expect rows_of(tab, "legs", 5)[1] == "B–C | S 55° E | 331 | Clear | Hits the woodlot"
+}
+
+test "a long leg's feet have a comma" {
+  tab = open_plan([Point(24, 30), Point(1170, 30)], 1440)
+  expect rows_of(tab, "legs", 5) == ["A–B | N 90° E | 1,146 | Too long | Too long"]
 }
 
 test "the longest loop is listed whole, and an empty one is explained" {

@@ -1,6 +1,10 @@
 // Helpers that work the page and read it back. The figures that the page tests expect were worked
 // out apart from this program, by crossing each line with each edge of each footprint.
-import test_tabs { BrowserTab, css, open_tab }
+import json
+import test_tabs { BrowserTab, css, open_blank_tab, open_tab }
+import ./rules/geometry { Point }
+import ./rules/plan { Plan }
+import ./rules/sight { Conditions }
 
 pub const season_switch = "Summer, leaves on"
 
@@ -55,4 +59,13 @@ pub fn start_drag(tab: BrowserTab, from: (Int, Int), to: (Int, Int)) {
 pub fn drag(tab: BrowserTab, from: (Int, Int), to: (Int, Int)) {
   start_drag(tab, from, to)
   tab.pointer_up()
+}
+
+pub fn open_plan(points: [Point], width: Int) -> BrowserTab {
+  conditions = Conditions { season: :winter, range: 400 }
+  tab = open_blank_tab()
+  tab.store(:local, "plan", json.encode(Plan.through(points, conditions)))
+  tab.visit("/")
+  tab.resize(width, 1000)
+  tab
 }

@@ -29,7 +29,11 @@ pub view CornerMarker(coverage: Coverage) {
     tabindex="0"
     aria-label="Corner {@corner.number}"
     aria-pressed={@is_chosen}
-    on.focus={if not pointer.gave_focus() { viewport.show("corner-{@corner.number}", @corner.at, corner_radius) }}
+    on.focus={
+      if not pointer.gave_focus() {
+        viewport.show("corner-{@corner.number}", @corner.at, corner_radius)
+      }
+    }
     on.pointerdown={pointer.press_corner(event)}
     on.click={toggle()}
     on.keydown.enter={toggle()}

@@ -58,7 +58,9 @@ fn lay_grid() -> List<Point> {
 
   // A station right beside a corner would hide its marker.
   points.filter(
-    at => farm.is_open_ground(at) and not road.is_paved(at) and farm.corners.all(it => Line(at, it.at).feet() > 30)
+    at => farm.is_open_ground(at)
+      and not road.is_paved(at)
+      and farm.corners.all(it => Line(at, it.at).feet() > 30)
   )
 }
 
