@@ -75,6 +75,7 @@ view LegTable(rows: List<LegEntry>) {
     >
       view cell(row, field) {
         match field {
+          "feet" => "{row.feet.with_commas()}"
           "winter.text" => <Found finding={row.winter}/>
           "summer.text" => <Found finding={row.summer}/>
           else => "{@table.cell_text(row, field)}"
