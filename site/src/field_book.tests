@@ -1,4 +1,4 @@
-import test_tabs { BrowserTab, css, open_tab, wait }
+import test_tabs { BoundingBox, BrowserTab, css, open_tab, wait }
 import ./helpers { drag, open_page, open_plan, season_switch, stations_on, text_of }
 import ./rules/geometry { Point }
 
@@ -85,6 +85,16 @@ test "the printout has the map and every shot, and none is cut off" {
       expect cell.y >= frame.y and cell.y + cell.height <= frame.y + frame.height
     }
   }
+}
+
+fn right_of(box: BoundingBox) -> F64 { box.x + box.width }
+
+test "on paper, the heading Feet is at the right of its column, as its numbers are" {
+  tab = open_tab("/")
+  tab.resize(720, 960)
+  tab.set_printing(true)
+  cell = tab.bounding_box(css(".legs th:nth-child(3)"))
+  expect right_of(cell) - right_of(tab.bounding_box(css(".legs th:nth-child(3) span"))) < 13.0
 }
 
 test "a map that's zoomed in still prints every station and corner" {
