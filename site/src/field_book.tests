@@ -97,6 +97,20 @@ test "on paper, the heading Feet is at the right of its column, as its numbers a
   expect right_of(cell) - right_of(tab.bounding_box(css(".legs th:nth-child(3) span"))) < 13.0
 }
 
+test "on paper, every column of numbers ends where its heading does" {
+  tab = open_tab("/")
+  if each(false, true) { tab.click("Feet") }
+  tab.resize(720, 960)
+  tab.set_printing(true)
+  headings = tab.bounding_boxes(css(".field-book th.numeric span")).map(right_of)
+  numbers = tab.bounding_boxes(css(".field-book tr:first-child td.numeric"))
+  cells = tab.texts(css(".field-book tr:first-child td"))
+  expect numbers.size == cells.count(it => it.replace(",", "").to_int() is not none)
+
+  // A printed cell has 6 pixels of padding.
+  for i, number in numbers { expect (right_of(number) - 6.0 - headings[i]).abs() < 1.0 }
+}
+
 test "a map that's zoomed in still prints every station and corner" {
   tab = open_tab("/")
   for _ in 0..2 { tab.click("Zoom in") }
