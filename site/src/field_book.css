@@ -21,5 +21,5 @@ h3 { margin: 0; padding-bottom: 0.4rem; border-bottom: 1px solid var(--ink); fon
 
   /* The unseen sorting arrows would push a heading away from its numbers. */
   .field-book :global(th svg) { display: none }
-  .corners, .legs { break-inside: avoid }
+  .field-book > div { break-inside: avoid }
 }

@@ -1,8 +1,18 @@
-// Every shot in the plan, as tables to take into the field.
+// Where to set up, and every shot in the plan, as tables to take into the field.
 import icons { Icon }
 import extra/data_table { Column, column }
 import ./desk
-import ./words/entries { CornerEntry, Finding, LegEntry, corner_entries, leg_entries }
+import ./words/entries {
+  CornerEntry, Finding, LegEntry, StationEntry, corner_entries, datum, leg_entries, station_entries,
+}
+
+// One page has room for the longest loop.
+const one_page = data_table.Query { page_size: 50 }
+
+const position_columns: List<Column> = [
+  column("position.northing", "Northing", sortable: false),
+  column("position.easting", "Easting", sortable: false),
+]
 
 const season_columns: List<Column> = [
   column("winter.text", "Winter"), column("summer.text", "Summer"),
@@ -25,15 +35,44 @@ pub view FieldBook() {
       <h2>"The field book"</h2>
       <button on.click={Printer.print()}><Icon name={icons.printer}/>"Print for the crew"</button>
     </header>
-    <CornerTable rows={corner_entries(desk.both_seasons)}/>
+    <StationTable rows={station_entries(desk.current.stations)}/>
     <LegTable rows={leg_entries(desk.both_seasons)}/>
+    <CornerTable rows={corner_entries(desk.both_seasons)}/>
     <p class="method">
+      "Northings and eastings are in feet, and both are {datum.with_commas()} at corner 1. "
       "No shot may be longer than {desk.conditions.range.with_commas()} ft. "
       "Buildings and evergreen hedges block a line all year, and the other trees only in summer. "
       "A line that grazes one is blocked. The slope of the ground hides nothing. "
       "Distances are rounded up to the foot. The farm is made up."
     </p>
   </section>
+}
+
+// This can't be sorted, so it's always in the loop's order.
+view StationTable(rows: List<StationEntry>) {
+  live columns = [column("name", "Station", sortable: false)]
+    + position_columns
+    + [column("is_off_parcel", "Note", sortable: false)]
+  live table = data_table.table(rows, row => row.name, @columns, one_page)
+
+  <div class="stations">
+    <h3>"Stations, in the loop’s order"</h3>
+    <data_table.Table
+      table={@table}
+      label="Stations"
+      empty="The plan has no stations."
+      cards={false}
+    >
+      view cell(row, field) {
+        match field {
+          "position.northing" => "{row.position.northing.with_commas()}"
+          "position.easting" => "{row.position.easting.with_commas()}"
+          "is_off_parcel" => if row.is_off_parcel { <b>"Off the parcel"</b> }
+          else => "{@table.cell_text(row, field)}"
+        }
+      }
+    </data_table.Table>
+  </div>
 }
 
 view CornerTable(rows: List<CornerEntry>) {
@@ -55,8 +94,7 @@ view CornerTable(rows: List<CornerEntry>) {
 }
 
 view LegTable(rows: List<LegEntry>) {
-  // One page has room for the longest loop.
-  var query = data_table.Query { page_size: 50 }
+  var query = one_page
 
   live columns = [
     column("name", "Leg"),

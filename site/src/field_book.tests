@@ -8,6 +8,37 @@ fn rows_of(tab: BrowserTab, name: Str, width: Int) -> List<Text> {
   tab.texts(css(".{name} tbody td")).chunks(width).map(cells => cells.join(" | "))
 }
 
+test "the field book says where each station is, in either season, and follows a nudge" {
+  tab = open_tab("/")
+  if each(false, true) { tab.click(season_switch) }
+  expect text_of(tab, ".stations th") == "Station | Northing | Easting | Note"
+  expect rows_of(tab, "stations", 4) == [
+    "A | 4,810 | 5,280 | ",
+    "B | 4,895 | 5,530 | ",
+    "C | 4,735 | 5,800 | ",
+    "D | 4,460 | 5,680 | ",
+    "E | 4,475 | 5,415 | ",
+  ]
+  tab.press_in("Station A", "up")
+  expect rows_of(tab, "stations", 4)[0] == "A | 4,820 | 5,280 | "
+}
+
+test "a station on the boundary line is on the parcel, and a foot beyond it isn't" {
+  tab = open_plan([Point(345, 110)], 1440)
+  expect rows_of(tab, "stations", 4) == ["A | 5,020 | 5,215 | "]
+  tab.press_in("Station A", "shift+up")
+  expect rows_of(tab, "stations", 4) == ["A | 5,021 | 5,215 | Off the parcel"]
+}
+
+// Turns each of the book's stations back into a place on the map, where corner 1 is at 130, 130.
+fn staked_out(tab: BrowserTab) -> List<Text> {
+  tab.texts(css(".stations tbody td")).chunks(4).map(cells => {
+    [northing, easting] =
+      cells.filter_map(it => it.replace(",", "").to_int()) else panic("a row has two numbers")
+    "{cells[0]} {easting - 4870} {5130 - northing}"
+  })
+}
+
 test "the field book lists every shot in both seasons, whichever the map shows" {
   tab = open_tab("/")
   tab.type("Instrument range", "310")
@@ -45,15 +76,18 @@ test "a long leg's feet have a comma" {
 }
 
 test "the longest loop is listed whole, and an empty one is explained" {
+  set_time_limit(120s)
   tab = open_tab("/")
   for _ in 0..21 { tab.click("Add") }
   expect rows_of(tab, "legs", 5).size == 26
+  expect staked_out(tab) == stations_on(tab) and stations_on(tab) != stations_on(tab).sorted()
   tab.click("Clear all")
+  expect tab.is_visible("The plan has no stations.")
   expect tab.is_visible("It takes two stations to make a leg.")
   expect rows_of(tab, "corners", 4)[0] == "1 | Iron pin | Unseen | Unseen"
 }
 
-test "the printout has the map and every shot, and none is cut off" {
+test "the printout has the map, every station and every shot, and none is cut off" {
   set_time_limit(120s)
   tab = open_tab("/")
   added = each(0, 21)
@@ -71,6 +105,7 @@ test "the printout has the map and every shot, and none is cut off" {
   expect text_of(tab, ".corners th") == "Corner | Monument | Winter | Summer"
   expect text_of(tab, ".legs th") == "Leg | Bearing | Feet | Winter | Summer"
   expect text_of(tab, "h1, .deck, .method") == summary and stations_on(tab) == stations
+  expect staked_out(tab) == stations
 
   // These are measured, since Chromium calls a hidden SVG group's parts visible.
   for part in [".footprint", ".corner", ".station", ".leg .clear", ".shot .clear", ".strike"] {
@@ -78,7 +113,7 @@ test "the printout has the map and every shot, and none is cut off" {
   }
 
   expect not tab.overflows_horizontally(css("html"))
-  for part in [".corners", ".legs", ".field-book", "main"] {
+  for part in [".stations", ".corners", ".legs", ".field-book", "main"] {
     frame = tab.bounding_box(css(part))
     for cell in tab.bounding_boxes(css("{part} td")) {
       expect cell.height >= 12.0 and cell.x >= 0.0 and cell.x + cell.width <= 720.0

@@ -6,7 +6,7 @@ import ./drawing { Tree, outline }
 import ./place_names
 
 const trees = farm.obstacles.filter(it => it.kind == :trees).flat_map(drawing.trees_in)
-const boundary = outline(farm.corners.map(corner => corner.at))
+const boundary = outline(farm.parcel.vertices())
 
 const road_path = road.center_line
   .map(it => "M{outline([it.from])}C{outline([it.first, it.second, it.to])}")

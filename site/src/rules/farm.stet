@@ -22,6 +22,9 @@ pub const corners: List<Corner> = [
   Corner { number: 8, monument: "Stone pile", at: Point(80, 400) },
 ]
 
+// The boundary line itself is on the parcel.
+pub const parcel = Shape(corners.map(corner => corner.at))
+
 pub const obstacles: List<Obstacle> = [
   obstacle("dairy barn", :building, block(Point(560, 400), 150, 62, turn: -8)),
   obstacle("silo", :building, oval(Point(662, 372), 20, 20)),

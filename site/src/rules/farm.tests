@@ -4,6 +4,10 @@ test "every footprint is convex and clockwise, so it blocks just where it's draw
   }
 }
 
+test "the parcel is convex and clockwise, so it's all the ground inside the boundary" {
+  expect corners.all(corner => parcel.has(corner.at))
+}
+
 test "every corner is on open ground" { expect corners.all(corner => is_open_ground(corner.at)) }
 
 test "a tripod can stand among trees, but not on a roof, a hedge or the pond" {

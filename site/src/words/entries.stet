@@ -1,9 +1,21 @@
 // The rows of the field book.
 import fields
+import ../rules/farm
 import ../rules/geometry { Line, Point }
+import ../rules/plan { Station }
 import ../rules/seasons { Seasons }
+import ../rules/shape { covers }
 import ../rules/survey { Coverage, Shot }
 import ./notes { culprit, feet }
+
+// Corner 1's northing and its easting.
+pub const datum = 5000
+
+pub data Position { northing: Int, easting: Int }
+pub Position is fields.Fields
+
+pub data StationEntry { name: Text, position: Position, is_off_parcel: Bool }
+pub StationEntry is fields.Fields
 
 pub data Finding { text: Text, is_fault: Bool }
 pub Finding is fields.Fields
@@ -13,6 +25,21 @@ pub CornerEntry is fields.Fields
 
 pub data LegEntry { name: Text, bearing: Text, feet: Int, winter: Finding, summer: Finding }
 pub LegEntry is fields.Fields
+
+pub fn station_entries(stations: [Station]) -> List<StationEntry> {
+  claim result.size == stations.size
+  claim every i, entry in result {
+    entry.name == stations[i].name()
+      and leads_to(entry.position, stations[i].at)
+      and entry.is_off_parcel == not covers(farm.parcel, stations[i].at)
+  }
+
+  stations.map(station => StationEntry {
+    name: station.name(),
+    position: position_of(station.at),
+    is_off_parcel: not farm.parcel.has(station.at),
+  })
+}
 
 pub fn corner_entries(both: Seasons) -> List<CornerEntry> {
   List.filled_by(both.winter.corners.size, i => CornerEntry {
@@ -31,6 +58,17 @@ pub fn leg_entries(both: Seasons) -> List<LegEntry> {
     winter: leg_finding(both.winter.legs[i].shot),
     summer: leg_finding(both.summer.legs[i].shot),
   })
+}
+
+fn position_of(point: Point) -> Position {
+  offset = Line(farm.corners[0].at, point).offset()
+  Position { northing: datum - offset.south, easting: datum + offset.east }
+}
+
+// A crew that measures this position off from corner 1 ends up exactly on the point.
+spec fn leads_to(position: Position, point: Point) -> Bool {
+  start = farm.corners[0].at
+  point.x == start.x + (position.easting - 5000) and point.y == start.y - (position.northing - 5000)
 }
 
 fn corner_finding(coverage: Coverage) -> Finding {
