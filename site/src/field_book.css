@@ -1,4 +1,5 @@
-.field-book { display: grid; grid-template-columns: repeat(auto-fit, minmax(min(30rem, 100%), 1fr)); gap: 0.9rem 2.5rem; margin-top: 1.5rem; padding-top: 0.75rem; border-top: 3px double var(--ink) }
+/* The tables go in pairs, so there are never more than two across. */
+.field-book { display: grid; grid-template-columns: repeat(auto-fit, minmax(clamp(40%, 30rem, 100%), 1fr)); gap: 0.9rem 2.5rem; margin-top: 1.5rem; padding-top: 0.75rem; border-top: 3px double var(--ink) }
 header, .method { grid-column: 1 / -1 }
 header { display: flex; justify-content: space-between; align-items: center }
 header h2 { font-size: 1.5rem }
@@ -21,5 +22,6 @@ h3 { margin: 0; padding-bottom: 0.4rem; border-bottom: 1px solid var(--ink); fon
 
   /* The unseen sorting arrows would push a heading away from its numbers. */
   .field-book :global(th svg) { display: none }
+  header { break-after: avoid }
   .field-book > div { break-inside: avoid }
 }

@@ -9,6 +9,8 @@ import ./words/entries {
 // One page has room for the longest loop.
 const one_page = data_table.Query { page_size: 50 }
 
+const corner_columns: List<Column> = [column("number", "Corner"), column("monument", "Monument")]
+
 const position_columns: List<Column> = [
   column("position.northing", "Northing", sortable: false),
   column("position.easting", "Easting", sortable: false),
@@ -30,6 +32,8 @@ pub BrowserPrinter is Printer {
 }
 
 pub view FieldBook() {
+  live corners = corner_entries(desk.both_seasons)
+
   <section class="field-book">
     <header>
       <h2>"The field book"</h2>
@@ -37,7 +41,8 @@ pub view FieldBook() {
     </header>
     <StationTable rows={station_entries(desk.current.stations)}/>
     <LegTable rows={leg_entries(desk.both_seasons)}/>
-    <CornerTable rows={corner_entries(desk.both_seasons)}/>
+    <CornerPositions rows={@corners}/>
+    <CornerTable rows={@corners}/>
     <p class="method">
       "Northings and eastings are in feet, and both are {datum.with_commas()} at corner 1. "
       "No shot may be longer than {desk.conditions.range.with_commas()} ft. "
@@ -75,8 +80,26 @@ view StationTable(rows: List<StationEntry>) {
   </div>
 }
 
+// These have a table of their own, since a phone has no room for them beside both seasons.
+view CornerPositions(rows: List<CornerEntry>) {
+  live table = data_table.table(rows, row => "{row.number}", corner_columns + position_columns)
+
+  <div class="corner-positions">
+    <h3>"Where the corners are"</h3>
+    <data_table.Table table={@table} label="Where the corners are" cards={false}>
+      view cell(row, field) {
+        match field {
+          "position.northing" => "{row.position.northing.with_commas()}"
+          "position.easting" => "{row.position.easting.with_commas()}"
+          else => "{@table.cell_text(row, field)}"
+        }
+      }
+    </data_table.Table>
+  </div>
+}
+
 view CornerTable(rows: List<CornerEntry>) {
-  live columns = [column("number", "Corner"), column("monument", "Monument")] + season_columns
+  live columns = corner_columns + season_columns
   live table = data_table.table(rows, row => "{row.number}", @columns)
 
   <div class="corners">

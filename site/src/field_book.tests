@@ -23,6 +23,22 @@ test "the field book says where each station is, in either season, and follows a
   expect rows_of(tab, "stations", 4)[0] == "A | 4,820 | 5,280 | "
 }
 
+test "the field book says where each corner is, in either season" {
+  tab = open_tab("/")
+  if each(false, true) { tab.click(season_switch) }
+  expect text_of(tab, ".corner-positions th") == "Corner | Monument | Northing | Easting"
+  expect rows_of(tab, "corner-positions", 4) == [
+    "1 | Iron pin | 5,000 | 5,000",
+    "2 | Stone bound | 5,040 | 5,430",
+    "3 | Iron pipe | 5,020 | 5,910",
+    "4 | Drill hole | 4,730 | 5,980",
+    "5 | Wagon axle | 4,440 | 5,890",
+    "6 | Gatepost | 4,420 | 5,460",
+    "7 | Rebar | 4,450 | 5,030",
+    "8 | Stone pile | 4,730 | 4,950",
+  ]
+}
+
 test "a station on the boundary line is on the parcel, and a foot beyond it isn't" {
   tab = open_plan([Point(345, 110)], 1440)
   expect rows_of(tab, "stations", 4) == ["A | 5,020 | 5,215 | "]
@@ -105,7 +121,7 @@ test "the printout has the map, every station and every shot, and none is cut of
   expect text_of(tab, ".corners th") == "Corner | Monument | Winter | Summer"
   expect text_of(tab, ".legs th") == "Leg | Bearing | Feet | Winter | Summer"
   expect text_of(tab, "h1, .deck, .method") == summary and stations_on(tab) == stations
-  expect staked_out(tab) == stations
+  expect staked_out(tab) == stations and rows_of(tab, "corner-positions", 4).size == 8
 
   // These are measured, since Chromium calls a hidden SVG group's parts visible.
   for part in [".footprint", ".corner", ".station", ".leg .clear", ".shot .clear", ".strike"] {
@@ -113,7 +129,7 @@ test "the printout has the map, every station and every shot, and none is cut of
   }
 
   expect not tab.overflows_horizontally(css("html"))
-  for part in [".stations", ".corners", ".legs", ".field-book", "main"] {
+  for part in [".stations", ".corner-positions", ".corners", ".legs", ".field-book", "main"] {
     frame = tab.bounding_box(css(part))
     for cell in tab.bounding_boxes(css("{part} td")) {
       expect cell.height >= 12.0 and cell.x >= 0.0 and cell.x + cell.width <= 720.0
@@ -123,6 +139,17 @@ test "the printout has the map, every station and every shot, and none is cut of
 }
 
 fn right_of(box: BoundingBox) -> F64 { box.x + box.width }
+
+test "a phone shows every column of the field book, with no scrolling sideways" {
+  width = each(320, 390)
+  tab = open_plan([Point(24, 30), Point(1170, 30), Point(600, 530)], width)
+  expect tab.count(css(".stations td", text: "Off the parcel")) == 2
+  book = tab.bounding_box(css(".field-book"))
+  expect right_of(book) <= F64(width)
+  for cell in tab.bounding_boxes(css(".field-book :is(th, td)")) {
+    expect cell.x >= book.x and right_of(cell) <= right_of(book) + 0.5
+  }
+}
 
 test "on paper, the heading Feet is at the right of its column, as its numbers are" {
   tab = open_tab("/")

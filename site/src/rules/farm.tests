@@ -8,6 +8,15 @@ test "the parcel is convex and clockwise, so it's all the ground inside the boun
   expect corners.all(corner => parcel.has(corner.at))
 }
 
+test "on each side, the boundary line is on the parcel, and the ground just outside isn't" {
+  for i, corner in corners {
+    side = geometry.Line(corner.at, corners[(i + 1) % corners.size].at)
+    expect parcel.has(side.middle())
+      and parcel.has(side.middle().toward(side.azimuth() + 90.0, 1.0))
+    expect not parcel.has(side.middle().toward(side.azimuth() - 90.0, 1.0))
+  }
+}
+
 test "every corner is on open ground" { expect corners.all(corner => is_open_ground(corner.at)) }
 
 test "a tripod can stand among trees, but not on a roof, a hedge or the pond" {

@@ -20,7 +20,7 @@ pub StationEntry is fields.Fields
 pub data Finding { text: Text, is_fault: Bool }
 pub Finding is fields.Fields
 
-pub data CornerEntry { number: Int, monument: Text, winter: Finding, summer: Finding }
+pub data CornerEntry { number: Int, monument: Text, position: Position, winter: Finding, summer: Finding }
 pub CornerEntry is fields.Fields
 
 pub data LegEntry { name: Text, bearing: Text, feet: Int, winter: Finding, summer: Finding }
@@ -42,9 +42,15 @@ pub fn station_entries(stations: [Station]) -> List<StationEntry> {
 }
 
 pub fn corner_entries(both: Seasons) -> List<CornerEntry> {
+  claim result.size == farm.corners.size
+  claim every i, corner in farm.corners {
+    result[i].number == corner.number and leads_to(result[i].position, corner.at)
+  }
+
   List.filled_by(both.winter.corners.size, i => CornerEntry {
     number: both.winter.corners[i].corner.number,
     monument: both.winter.corners[i].corner.monument,
+    position: position_of(both.winter.corners[i].corner.at),
     winter: corner_finding(both.winter.corners[i]),
     summer: corner_finding(both.summer.corners[i]),
   })
