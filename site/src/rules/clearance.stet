@@ -3,7 +3,7 @@ import ./geometry { Fraction, Line, Offset }
 import ./shape { Shape }
 import ./sight { Obstacle, Season, blocks }
 
-pub const least_gap = 3
+const least_gap = 3
 
 pub fn leaves_room(obstacles: [Obstacle], season: Season, line: Line) -> Bool {
   claim if result { has_clearance(obstacles, season, line) }
@@ -113,6 +113,7 @@ proof fn blends_keep_a_gap(p: Int, q: Int, a: Fraction, r: Int, s: Int, b: Fract
   prove blend(r, s, b) <= max(r, s) * b.whole
 }
 
+// A way that gains 3 ft in the direction (x, y) is at least 3 ft long.
 proof fn no_shorter_than_its_shadow(east: Int, south: Int, x: Int, y: Int, gap: Int, scale: Int) {
   require gap > 0 and scale > 0 and gap * gap >= 9 * (x * x + y * y)
   require x * east + y * south >= gap * scale
@@ -124,10 +125,19 @@ proof fn no_shorter_than_its_shadow(east: Int, south: Int, x: Int, y: Int, gap: 
   prove size * (east * east + south * south) == along * along + across * across
   squares_keep_order(gap * scale, along)
   prove gap * gap * scale * scale >= size * (9 * scale * scale)
+  prove along * along >= size * (9 * scale * scale)
+  prove across * across >= 0
+  a_factor_cancels(size, 9 * scale * scale, east * east + south * south)
 }
 
 proof fn squares_keep_order(low: Int, high: Int) {
   require 0 <= low <= high
 
   claim low * low <= high * high
+}
+
+proof fn a_factor_cancels(factor: Int, low: Int, high: Int) {
+  require factor > 0 and factor * low <= factor * high
+
+  claim low <= high
 }

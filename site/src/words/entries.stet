@@ -20,7 +20,14 @@ pub StationEntry is fields.Fields
 pub data Finding { text: Text, is_fault: Bool }
 pub Finding is fields.Fields
 
-pub data CornerEntry { number: Int, monument: Text, position: Position, winter: Finding, summer: Finding }
+pub data CornerEntry {
+  number: Int,
+  monument: Text,
+  position: Position,
+  winter: Finding,
+  summer: Finding,
+}
+
 pub CornerEntry is fields.Fields
 
 pub data LegEntry { name: Text, bearing: Text, feet: Int, winter: Finding, summer: Finding }
