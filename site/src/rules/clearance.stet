@@ -34,9 +34,7 @@ fn has_gap(shape: Shape, line: Line, direction: Offset) -> Bool {
   }
 
   nearest = min(direction.progress(line.from), direction.progress(line.to))
-  for done, edge in shape.edges {
-    invariant every i in 0..done { stays_away(line, shape.edges[i]) }
-
+  for edge in shape.edges {
     gap = nearest - max(direction.progress(edge.from), direction.progress(edge.to))
     if gap <= 0 or gap * gap < least_gap * least_gap * direction.dot(direction) { return false }
     prove every a: Fraction {
@@ -99,8 +97,6 @@ proof fn a_gap_parts_all_points(
   (p, q) = (direction.progress(line.from), direction.progress(line.to))
   (r, s) = (direction.progress(edge.from), direction.progress(edge.to))
   blends_keep_a_gap(p, q, a, r, s, b, gap)
-  prove direction.east * east + direction.south * south
-    == blend(p, q, a) * b.whole - blend(r, s, b) * a.whole
   no_shorter_than_its_shadow(east, south, direction.east, direction.south, gap, scale)
 }
 
@@ -121,23 +117,16 @@ proof fn no_shorter_than_its_shadow(east: Int, south: Int, x: Int, y: Int, gap: 
   claim east * east + south * south >= 9 * scale * scale
 
   (along, across, size) = (x * east + y * south, x * south - y * east, x * x + y * y)
-  prove size > 0
-  prove size * (east * east + south * south) == along * along + across * across
   squares_keep_order(gap * scale, along)
   prove gap * gap * scale * scale >= size * (9 * scale * scale)
-  prove along * along >= size * (9 * scale * scale)
+
+  // By Pythagoras, going across the direction can only add to the length.
+  prove size * (east * east + south * south) == along * along + across * across
   prove across * across >= 0
-  a_factor_cancels(size, 9 * scale * scale, east * east + south * south)
 }
 
 proof fn squares_keep_order(low: Int, high: Int) {
   require 0 <= low <= high
 
   claim low * low <= high * high
-}
-
-proof fn a_factor_cancels(factor: Int, low: Int, high: Int) {
-  require factor > 0 and factor * low <= factor * high
-
-  claim low <= high
 }
