@@ -10,10 +10,13 @@ pub var zoom = Zoom.new()
 var page_top = 0
 
 task watch_scrolling {
+  // Only a zoomed map ever pans.
+  run while @zoom.scale > 1.0
+
   loop {
-    await Window.wait_for(["scroll"])
     whole = page.rect("html") else panic("the page is always drawn")
     @page_top = (-whole.y).round().to_int() else panic("a position is finite")
+    await Window.wait_for(["scroll"])
   }
 }
 
@@ -23,6 +26,8 @@ pub view Viewport(children: view()) {
 
 // Pans, if it has to, to show all of a marker. Its radius is in the units of its own drawing.
 pub fn show(id: Str, middle: Point, radius: Int) {
+  if @zoom.scale == 1.0 { return }
+
   reach = F64(radius + 2) * feet_per_marker_unit()
   x = pan(@zoom.x, middle.x, reach, farm.width)
   y = pan(@zoom.y, middle.y, reach, farm.height)
