@@ -3,7 +3,8 @@ import icons { Icon }
 import extra/data_table { Column, column }
 import ./desk
 import ./words/entries {
-  CornerEntry, Finding, LegEntry, StationEntry, corner_entries, datum, leg_entries, station_entries,
+  CornerEntry, Finding, LegEntry, MonumentEntry, StationEntry, corner_entries, datum, leg_entries,
+  monument_entries, station_entries,
 }
 
 // One page has room for the longest loop.
@@ -32,8 +33,6 @@ pub BrowserPrinter is Printer {
 }
 
 pub view FieldBook() {
-  live corners = corner_entries(desk.both_seasons)
-
   <section class="field-book">
     <header>
       <h2>"The field book"</h2>
@@ -41,8 +40,8 @@ pub view FieldBook() {
     </header>
     <StationTable rows={station_entries(desk.current.stations)}/>
     <LegTable rows={leg_entries(desk.both_seasons)}/>
-    <CornerPositions rows={@corners}/>
-    <CornerTable rows={@corners}/>
+    <CornerPositions rows={monument_entries()}/>
+    <CornerTable rows={corner_entries(desk.both_seasons)}/>
     <p class="method">
       "Northings and eastings are in feet, and both are {datum.with_commas()} at corner 1. "
       "No shot may be longer than {desk.conditions.range.with_commas()} ft. "
@@ -81,7 +80,7 @@ view StationTable(rows: List<StationEntry>) {
 }
 
 // These have a table of their own, since a phone has no room for them beside both seasons.
-view CornerPositions(rows: List<CornerEntry>) {
+view CornerPositions(rows: List<MonumentEntry>) {
   live table = data_table.table(rows, row => "{row.number}", corner_columns + position_columns)
 
   <div class="corner-positions">

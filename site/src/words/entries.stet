@@ -20,14 +20,10 @@ pub StationEntry is fields.Fields
 pub data Finding { text: Text, is_fault: Bool }
 pub Finding is fields.Fields
 
-pub data CornerEntry {
-  number: Int,
-  monument: Text,
-  position: Position,
-  winter: Finding,
-  summer: Finding,
-}
+pub data MonumentEntry { number: Int, monument: Text, position: Position }
+pub MonumentEntry is fields.Fields
 
+pub data CornerEntry { number: Int, monument: Text, winter: Finding, summer: Finding }
 pub CornerEntry is fields.Fields
 
 pub data LegEntry { name: Text, bearing: Text, feet: Int, winter: Finding, summer: Finding }
@@ -48,16 +44,23 @@ pub fn station_entries(stations: [Station]) -> List<StationEntry> {
   })
 }
 
-pub fn corner_entries(both: Seasons) -> List<CornerEntry> {
+pub fn monument_entries() -> List<MonumentEntry> {
   claim result.size == farm.corners.size
   claim every i, corner in farm.corners {
     result[i].number == corner.number and leads_to(result[i].position, corner.at)
   }
 
+  farm.corners.map(corner => MonumentEntry {
+    number: corner.number,
+    monument: corner.monument,
+    position: position_of(corner.at),
+  })
+}
+
+pub fn corner_entries(both: Seasons) -> List<CornerEntry> {
   List.filled_by(both.winter.corners.size, i => CornerEntry {
     number: both.winter.corners[i].corner.number,
     monument: both.winter.corners[i].corner.monument,
-    position: position_of(both.winter.corners[i].corner.at),
     winter: corner_finding(both.winter.corners[i]),
     summer: corner_finding(both.summer.corners[i]),
   })
