@@ -24,12 +24,26 @@ From the brief:
 2. The loop is closed only when every station can see both its neighbors.
 3. Changing the season never moves a station.
 
-From the owner:
+From the owner, and these must always hold too:
+
+4. While a station is pinned, nothing moves it, changes its letter or takes it out of the plan.
+5. A plan can be borrowed only if it fits the pins, the range and "Stay on the parcel" as they stand. It sees every corner and closes, with 3 ft to spare and no angle under 20°.
+6. Pins and "Stay on the parcel" never change which corners a plan covers, or whether its loop is closed.
+
+Also from the owner:
 
 - The range limits the loop's legs.
-- A suggested plan sees every corner and closes. Each leg, and the shot that's drawn to each corner, stays at least 3 ft from everything that blocks in the plan's season, ends included. The two legs at each station make an angle of at least 20°, where going straight on is 180°. No station stands on Tamarack Road's paving, though the verge and the farm lane are fine.
+- A suggested plan sees every corner and closes. Each leg, and the shot that's drawn to each corner, stays at least 3 ft from everything that blocks in the plan's season, ends included. The two legs at each station make an angle of at least 20°, where going straight on is 180°. No station that the search adds stands on Tamarack Road's paving, though the verge and the farm lane are fine.
 - The 3 ft, the 20° and the road bind only the search. In the chief's own plan any gap is clear, three stations in a row can close, and a station may stand in the road.
-- Any plan, suggested or not, may have stations off the parcel, and the field book marks them. The boundary line is on the parcel.
+- A plan may have stations off the parcel, and the field book marks them. The boundary line is on the parcel.
+- "Stay on the parcel" keeps the stations that the search adds on the parcel, and never binds the chief's own. It starts off, is saved, and is left alone by Undo. With it on and no pins, both seasons have a plan at every stop of the slider.
+- The chosen station's northing and easting can be typed, in whole feet, with or without the comma. Both apply together, as one Undo step. A place where no station may stand, or anything but a whole number, is refused with the reason, and the station stays put.
+- Up to five stations can be pinned. A pinned one is a triangle, is read out as pinned, and is a "Control point" in the field book. Trying to drag, nudge, retype or remove it says to unpin it first. Clear all keeps it, and no note says that it can go.
+- Pinning or unpinning is one Undo step, and counts as changing the stations. Pins are saved, and a plan that was saved before there were pins opens with none.
+- A suggested plan has each pinned station, in its place, with its letter and still pinned, in any order. The 3 ft and the 20° bind them too. Added stations take the first free letters.
+- The search starts over when the pins, the range or the checkbox change, and answers within about five seconds. If a season has no plan, the page says so and offers the other's. It names any pinned station that's in or within 3 ft of something that blocks in that season, and the thing.
+- Add puts a station at least 3 ft from every building and hedge.
+- The map has room for up to six notes, and a wide screen says how many more there are. No line strikes through a place name.
 - The field book gives a northing and an easting in whole feet for each station, in the loop's order, and for each corner. Both are 5,000 at corner 1, and north is up the map. Thousands have a comma.
 - When a station or a corner gets the focus from the keyboard, or a station is nudged or made by Add, the map pans to show it, at the same zoom. If it's already wholly in view, the map stays still.
 - Only Undo brings back a cleared or replaced plan. Undo is lost on a reload, or when another tab changes the stations.
@@ -40,7 +54,7 @@ Decided here:
 - A loop takes at least three stations, and may cross itself. A new station joins it where it adds the least walking.
 - A station can stand among trees, where summer blinds it. It can't stand on a building, a hedge or the pond, or within 25 ft of another. There can be 26, from A to Z.
 - One shot is drawn to each corner: the shortest clear one, or else the nearest station's. A line that's both blocked and too long is shown as blocked.
-- Distances are shown rounded up to the foot. The map has room for up to six notes.
+- Distances are shown rounded up to the foot.
 - Undo brings back stations, and leaves the season and the range alone. Borrowing a plan switches to its season.
 - A marker is wholly in view when its focus ring is. The map never pans past its own edge, so a station right beside that edge can still have its ring cut. A click or a tap doesn't pan the map.
 - The printout has the whole map, without the screen's zoom or shading.
