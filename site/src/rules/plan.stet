@@ -1,5 +1,6 @@
 // The crew chief's plan, and every way to change it.
 import json { Json }
+import ./clearance { has_clearance, leaves_room }
 import ./farm
 import ./geometry { Line, Point }
 import ./sight { Conditions, Range, Season }
@@ -72,8 +73,12 @@ pub fn Plan.find(self, letter: Letter) -> Station? {
 
 // Somewhere near the middle of the map to put a station, for someone who hasn't pointed at a place.
 pub fn Plan.vacant_spot(self) -> Point {
+  // It's at least 3 ft from every building and hedge, which are all that block in winter.
+  claim has_clearance(farm.obstacles, :winter, Line(result, result))
+
   for step in 0..100 {
     spot = farm.open_ground_near(Point(400 + step % 10 * 70, 450 - step / 10 * 40))
+    if not leaves_room(farm.obstacles, :winter, Line(spot, spot)) { continue }
     if @stations.all(it => Line(it.at, spot).feet() > min_spacing + 10) { return spot }
   }
 

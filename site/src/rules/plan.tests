@@ -1,3 +1,5 @@
+import ./clearance { gap_between }
+
 const winter = Conditions { season: :winter, range: 500 }
 
 fn triangle() -> Plan {
@@ -52,4 +54,14 @@ test "the chief's own station may stand in the road" {
   var plan = triangle()
   letter = plan.add(Point(600, 760))
   expect plan.find(letter)?.at == Point(600, 760)
+}
+
+test "Add keeps all 26 stations 3 ft from every building and hedge" {
+  var plan = Plan(winter)
+  for _ in 0..26 { _ = plan.add(plan.vacant_spot()) }
+  for station in plan.stations {
+    for obstacle in farm.obstacles.filter(it => it.kind != :trees) {
+      expect gap_between(obstacle.shape, Line(station.at, station.at)) >= 3.0
+    }
+  }
 }
