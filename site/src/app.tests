@@ -161,6 +161,20 @@ test "the map has six notes at most, and none on a phone" {
   expect not tab.is_visible(css("#map .note"))
 }
 
+test "a wide screen says how many notes the map leaves out, and a phone has no need to" {
+  tab = open_page()
+  expect tab.count(css(".more-notes")) == 0
+  tab.type("Instrument range", "310")
+  expect tab.count(css(".note-list li")) == 6 and tab.count(css(".more-notes")) == 0
+  tab.type("Instrument range", "300")
+  expect tab.count(css(".note-list li")) == 7
+  expect tab.is_visible("The map has no room for 1 more note.")
+  tab.type("Instrument range", "200")
+  expect tab.is_visible("The map has no room for 4 more notes.")
+  tab.resize(390, 900)
+  expect not tab.is_visible(css(".more-notes"))
+}
+
 test "a phone lists every note under the map" {
   tab = open_tab("/")
   tab.resize(390, 900)

@@ -31,6 +31,15 @@ view Annotation(placed: Placed) {
   </g>
 }
 
+// A screen reader isn't told this, since it gets every note from the list.
+pub view MoreNotes(count: Int) {
+  if count > 0 {
+    <p class="more-notes" aria-hidden="true">
+      "The map has no room for {count.with_noun("more note", "more notes")}."
+    </p>
+  }
+}
+
 // This is for screen readers, and for a screen that's too small to read the map's own notes.
 pub view NoteList(notes: [Note]) {
   <ul class="note-list" aria-label="Notes on the map">

@@ -1,7 +1,7 @@
 // The map, a layer at a time. One unit of the drawing is one foot.
 import ../desk
 import ../rules/farm
-import ./annotations { Annotations }
+import ./annotations { Annotations, MoreNotes }
 import ./note_layout { lay_out }
 import ./ground { Ground, PlaceNames }
 import ./lines { SightLines }
@@ -9,6 +9,8 @@ import ./markers { CornerMarker, StationMarker }
 import ./pointer
 import ./spotlight { Spotlight }
 import ./viewport { Viewport }
+
+live placed_notes = lay_out(desk.map_notes, desk.findings)
 
 pub view FarmMap() {
   <div
@@ -35,7 +37,7 @@ view Layers() {
     if desk.viewpoint is some(eye) { <Spotlight eye={eye} conditions={desk.conditions}/> }
     <PlaceNames/>
     <SightLines survey={desk.findings}/>
-    <Annotations placed={lay_out(desk.map_notes, desk.findings)}/>
+    <Annotations placed={@placed_notes}/>
     for coverage in desk.findings.corners key coverage.corner.number {
       <CornerMarker coverage={coverage}/>
     }
@@ -44,6 +46,7 @@ view Layers() {
 }
 
 pub view ViewCaption() {
+  <MoreNotes count={desk.map_notes.size - @placed_notes.size}/>
   <p class="view-caption">
     if desk.chosen is :corner(corner) {
       "A station on the bright ground can see corner {corner.number}. "
