@@ -17,7 +17,7 @@ pub fn path_of(tab: BrowserTab, selector: Str) -> Text? {
 // An arrow stops 22 feet short of a marker, and its end is then rounded to the foot.
 pub fn points_at(tab: BrowserTab, title: Str, x: Int, y: Int) -> Bool {
   position = tab.texts(css(".note .title")).find(title) else return false
-  path = path_of(tab, ".note:nth-of-type({position + 1}) .leader") else return false
+  path = path_of(tab, ".leader:nth-of-type({position + 1})") else return false
   [.., tip_x, tip_y] = path.split(' ').list().filter_map(it => it.to_int()) else return false
   (tip_x - x).pow(2) + (tip_y - y).pow(2) <= 23 * 23
 }

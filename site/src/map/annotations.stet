@@ -3,11 +3,20 @@ import ../rules/geometry { Line, Point }
 import ../words/notes { Note }
 import ./note_layout { Placed, line_height, padding }
 
-pub view Annotations(placed: [Placed]) {
+// The arrows are a layer of their own, so that they can pass under the place names.
+pub view Leaders(placed: [Placed]) {
   <g class="annotations" aria-hidden="true">
     <marker id="arrowhead" viewBox="-9 -5 10 10" markerWidth="9" markerHeight="9" orient="auto">
       <path class="arrow" d="M-7-3.5 0 0-7 3.5"/>
     </marker>
+    for it in placed key it.note.title {
+      <path class="arrow leader" d={swoop(it.area.leader_to(it.note.target), it.is_at_marker)}/>
+    }
+  </g>
+}
+
+pub view Annotations(placed: [Placed]) {
+  <g class="annotations" aria-hidden="true">
     for it in placed key it.note.title { <Annotation placed={it}/> }
   </g>
 }
@@ -17,7 +26,6 @@ view Annotation(placed: Placed) {
   (x, y) = (area.left + padding + 2, area.top + padding + 14)
 
   <g class="note {note.tone.name}">
-    <path class="arrow leader" d={swoop(area.leader_to(note.target), placed.is_at_marker)}/>
     <rect
       x={area.left}
       y={area.top}

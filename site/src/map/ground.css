@@ -27,9 +27,14 @@
 .shade-1 { fill: #a0b382 }
 .shade-2 { fill: #89a070 }
 
+/* A halo breaks any line that passes under a name. */
 .place-name {
   font: italic 15px var(--font-heading);
   fill: #5f594e;
+  stroke: var(--parcel);
+  stroke-width: 7;
+  stroke-linejoin: round;
+  paint-order: stroke;
   text-anchor: middle;
   dominant-baseline: central;
 }

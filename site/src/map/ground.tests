@@ -1,5 +1,5 @@
 import test_tabs { BrowserTab, css, open_tab }
-import ../helpers { open_page, point, season_switch }
+import ../helpers { open_page, open_plan, point, season_switch }
 import ../rules/geometry { Point }
 import ../rules/shape { Shape }
 
@@ -80,5 +80,16 @@ test "the browser draws the road's paving just where the search finds it" {
       point(tab, x, y)
       expect (tab.count(css(".paving .road:hover")) == 1) == paved.has(y)
     }
+  }
+}
+
+test "a leg across the pond passes under its name, and no line is drawn over any name" {
+  tab = open_plan([Point(780, 472), Point(1100, 472)], 1440)
+  point(tab, 870, 472)
+  expect tab.count(css("#map .leg:hover")) == 1
+  point(tab, 930, 472)
+  expect tab.texts(css(".place-name:hover")) == ["Pond"]
+  for line in [".leg", ".shot", ".leader", ".boundary"] {
+    expect tab.count(css("#map > g:has({line}) ~ g .place-name")) == place_names.all.size
   }
 }

@@ -1,7 +1,7 @@
 // The map, a layer at a time. One unit of the drawing is one foot.
 import ../desk
 import ../rules/farm
-import ./annotations { Annotations, MoreNotes }
+import ./annotations { Annotations, Leaders, MoreNotes }
 import ./note_layout { lay_out }
 import ./ground { Ground, PlaceNames }
 import ./lines { SightLines }
@@ -35,8 +35,9 @@ view Layers() {
   >
     <Ground/>
     if desk.viewpoint is some(eye) { <Spotlight eye={eye} conditions={desk.conditions}/> }
-    <PlaceNames/>
     <SightLines survey={desk.findings}/>
+    <Leaders placed={@placed_notes}/>
+    <PlaceNames/>
     <Annotations placed={@placed_notes}/>
     for coverage in desk.findings.corners key coverage.corner.number {
       <CornerMarker coverage={coverage}/>

@@ -9,7 +9,7 @@ pub const all: List<PlaceName> = [
   PlaceName { text: "Silo", at: Point(702, 368) },
   PlaceName { text: "Hay barn", at: Point(240, 280) },
   PlaceName { text: "Machine shed", at: Point(740, 492) },
-  PlaceName { text: "Farmhouse", at: Point(535, 497) },
+  PlaceName { text: "Farmhouse", at: Point(535, 490) },
   PlaceName { text: "Cedar hedge", at: Point(460, 263) },
   PlaceName { text: "Holly hedge", at: Point(895, 582) },
   PlaceName { text: "Yew hedge", at: Point(200, 325) },
