@@ -12,6 +12,11 @@ h3 { margin: 0; padding-bottom: 0.4rem; border-bottom: 1px solid var(--ink); fon
 @media screen and (max-width: 44rem) {
   .field-book :global(:is(th, td)) { padding-inline: 0.25rem; font-size: 0.78rem }
   .field-book :global(th svg) { display: none }
+
+  /* A rule parts the columns. A number ends at its cell's edge, so the words after it stand off. */
+  .field-book :global(:is(th, td) + :is(th, td)) { border-inline-start: 1px solid var(--rule) }
+  .field-book :global(.numeric) { padding-inline-end: 0.45rem }
+  .field-book :global(.numeric + :not(.numeric)) { padding-inline-start: 0.45rem }
 }
 
 .fault { font-weight: 700; color: var(--fault) }

@@ -151,6 +151,15 @@ test "a phone shows every column of the field book, with no scrolling sideways" 
   }
 }
 
+test "on a phone, a leg's feet stand apart from its finding" {
+  tab = open_tab("/")
+  tab.resize(each(320, 390), 900)
+  feet = tab.bounding_box(css(".legs th:nth-child(3) span"))
+  for finding in tab.bounding_boxes(css(".legs td:nth-child(4) span")) {
+    expect finding.x - right_of(feet) >= 14.0
+  }
+}
+
 test "on paper, the heading Feet is at the right of its column, as its numbers are" {
   tab = open_tab("/")
   tab.resize(720, 960)
