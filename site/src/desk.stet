@@ -10,6 +10,7 @@ import ./rules/seasons { Seasons }
 import ./rules/sight { Conditions, Range, Season }
 import ./rules/survey { Survey }
 import ./words/notes { notes_on }
+import ./words/typed
 
 live saved = storage.slot("plan", first_draft(), on.outside_change: follow_other_tab())
 live settled = @saved.value
@@ -93,6 +94,10 @@ pub fn nudge(letter: Letter, east: Int, south: Int) {
   }) catch _ {
     return
   }
+}
+
+pub fn retype(letter: Letter, northing: Str, easting: Str) {
+  settle(it => typed.retype(edit it, letter, northing, easting))
 }
 
 pub fn add_station(point: Point) -> Letter? {

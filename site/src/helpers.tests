@@ -61,6 +61,13 @@ pub fn drag(tab: BrowserTab, from: (Int, Int), to: (Int, Int)) {
   tab.pointer_up()
 }
 
+pub fn type_position(tab: BrowserTab, name: Str, northing: Str, easting: Str) {
+  tab.press_in("Station {name}", "enter")
+  tab.type("Northing", northing)
+  tab.type("Easting", easting)
+  tab.click("Move {name}")
+}
+
 pub fn open_plan(points: [Point], width: Int) -> BrowserTab {
   conditions = Conditions { season: :winter, range: 400 }
   tab = open_blank_tab()

@@ -4,6 +4,7 @@ import ../desk
 import ../hand
 import ../map/markers { show_station }
 import ../rules/sight
+import ./chosen { PositionForm }
 
 pub view SeasonSwitch() {
   // Changing the season never moves a station, whether it's settled or being dragged.
@@ -49,6 +50,7 @@ pub view StationTools() {
         "Clear all"
       </button>
     </div>
+    <PositionForm station={desk.chosen_station}/>
     <div class="buttons">
       <button disabled={not desk.can_undo} on.click={desk.step(:back)}>
         <Icon name={icons.undo_2}/>"Undo"

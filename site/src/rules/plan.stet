@@ -159,7 +159,7 @@ spec fn is_free(letter: Int, stations: [Station]) -> Bool {
   every station in stations { station.letter != letter }
 }
 
-fn are_apart(a: Point, b: Point) -> Bool {
+pub fn are_apart(a: Point, b: Point) -> Bool {
   claim result == ((a.x - b.x) * (a.x - b.x) + (a.y - b.y) * (a.y - b.y) >= 25 * 25)
 
   Line(a, b).squared_length() >= min_spacing * min_spacing

@@ -1,7 +1,7 @@
 // The rows of the field book.
 import fields
 import ../rules/farm
-import ../rules/geometry { Line, Point }
+import ../rules/geometry { Coordinate, Line, Point }
 import ../rules/plan { Station }
 import ../rules/seasons { Seasons }
 import ../rules/shape { covers }
@@ -76,13 +76,23 @@ pub fn leg_entries(both: Seasons) -> List<LegEntry> {
   })
 }
 
-fn position_of(point: Point) -> Position {
+pub fn position_of(point: Point) -> Position {
   offset = Line(farm.corners[0].at, point).offset()
   Position { northing: datum - offset.south, easting: datum + offset.east }
 }
 
+// It's none for a position that's far off the map.
+pub fn point_at(position: Position) -> Point? {
+  claim if result is some(point) { leads_to(position, point) }
+
+  start = farm.corners[0].at
+  x = try position.easting.checked_add(start.x - datum)
+  y = try (start.y + datum).checked_sub(position.northing)
+  Point(try Coordinate.of(x), try Coordinate.of(y))
+}
+
 // A crew that measures this position off from corner 1 ends up exactly on the point.
-spec fn leads_to(position: Position, point: Point) -> Bool {
+pub spec fn leads_to(position: Position, point: Point) -> Bool {
   start = farm.corners[0].at
   point.x == start.x + (position.easting - 5000) and point.y == start.y - (position.northing - 5000)
 }

@@ -1,0 +1,52 @@
+// The chosen station's position, to read or to type.
+import ../desk
+import ../map/markers { show_station }
+import ../rules/plan { Station }
+import ../words/entries { position_of }
+
+pub view PositionForm(station: Station?) {
+  var northing = ""
+  var easting = ""
+  var reason = ""
+
+  fn show_position() {
+    position = desk.chosen_station.map(it => position_of(it.at))
+    @northing = position?.northing.with_commas() else ""
+    @easting = position?.easting.with_commas() else ""
+    @reason = ""
+  }
+
+  task follow_station {
+    restart on station
+
+    show_position()
+  }
+
+  fn move() {
+    letter = station?.letter else return
+    desk.retype(letter, @northing, @easting) catch refused {
+      @reason = refused.reason
+      return
+    }
+
+    show_position()
+    show_station(letter)
+  }
+
+  <form aria-label="The chosen station’s position" on.submit={move()}>
+    <label>
+      "Northing"
+      <input inputmode="numeric" disabled={station is none} value={edit @northing}/>
+    </label>
+    <label>
+      "Easting"
+      <input inputmode="numeric" disabled={station is none} value={edit @easting}/>
+    </label>
+    <button disabled={station is none}>{button_label("Move", station)}</button>
+    <p role="alert">{@reason}</p>
+  </form>
+}
+
+fn button_label(verb: Str, station: Station?) -> Text {
+  if station is some(it) { "{verb} {it.name()}" } else { verb }
+}

@@ -1,0 +1,61 @@
+import test_tabs { BrowserTab, css, open_tab }
+import ../helpers { draft, open_page, start_drag, stations_on, text_of, type_position }
+
+with test_tabs
+
+fn position_on(tab: BrowserTab) -> Text { "{tab.value("Northing")}; {tab.value("Easting")}" }
+
+test "a typed position moves the station, as one step to undo" {
+  tab = open_tab("/")
+  tab.press_in("Station A", "enter")
+  expect position_on(tab) == "4,810; 5,280"
+  tab.type("Northing", "4,800")
+  tab.type("Easting", "5300")
+  expect stations_on(tab) == draft
+  if each(false, true) { tab.click("Move A") } else { tab.press("enter") }
+  expect stations_on(tab) == ["A 430 330"] + draft[1..] and position_on(tab) == "4,800; 5,300"
+  tab.click("Undo")
+  expect stations_on(tab) == draft and position_on(tab) == "4,810; 5,280"
+  expect tab.is_disabled("Undo")
+}
+
+test "a position that won't do is refused with the reason, and the station stays put" {
+  tab = open_tab("/")
+  off_the_map = "That’s off the map, or within 20 ft of its edge."
+  for (northing, easting, reason) in [
+    ("4,730", "5,430", "That’s in the dairy barn."),
+    ("4,660", "5,775", "That’s in the pond."),
+    ("5,200", "5,000", off_the_map),
+    ("5,111", "5,000", off_the_map),
+    ("-9223372036854775808", "9223372036854775807", off_the_map),
+    ("4,895", "5,510", "That’s less than 25 ft from station B."),
+    ("4800.5", "5,300", "The northing has to be a whole number of feet, such as 4,800."),
+    ("", "5,300", "The northing has to be a whole number of feet, such as 4,800."),
+    ("4,800", "east", "The easting has to be a whole number of feet, such as 4,800."),
+  ] {
+    type_position(tab, "A", northing, easting)
+    expect text_of(tab, "form [role=alert]") == reason
+    expect stations_on(tab) == draft and tab.is_disabled("Undo")
+  }
+
+  type_position(tab, "A", "4,895", "5,505")
+  expect stations_on(tab) == ["A 635 235"] + draft[1..]
+  expect not tab.has_text(css("form"), "has to be")
+}
+
+test "the position follows the choice and a drag, and drops what was typed for another station" {
+  tab = open_page()
+  expect position_on(tab) == "; " and tab.is_disabled("Northing") and tab.is_disabled("Move")
+  type_position(tab, "A", "1", "2")
+  tab.press_in("Station B", "enter")
+  expect position_on(tab) == "4,895; 5,530" and not tab.has_text(css("form"), "off the map")
+  start_drag(tab, (410, 320), (330, 440))
+  expect position_on(tab) == "4,690; 5,200"
+}
+
+test "the keys in a field don't nudge or remove the station" {
+  tab = open_tab("/")
+  tab.press_in("Station A", "enter")
+  for key in ["left", "up", "backspace", "delete"] { tab.press_in("Northing", key) }
+  expect stations_on(tab) == draft
+}
