@@ -10,6 +10,7 @@ import ./rules/seasons { Seasons }
 import ./rules/sight { Conditions, Range, Season }
 import ./rules/survey { Survey }
 import ./words/notes { notes_on }
+import ./words/refusals { explain }
 import ./words/typed
 
 live saved = storage.slot("plan", first_draft(), on.outside_change: follow_other_tab())
@@ -91,8 +92,8 @@ pub fn nudge(letter: Letter, east: Int, south: Int) {
   settle(it => {
     station = it.find(letter) else return
     it.move(letter, Point(station.at.x + east, station.at.y + south))
-  }) catch _ {
-    return
+  }) catch refusal {
+    if refusal == :pinned { refuse(refusal) }
   }
 }
 
@@ -102,7 +103,7 @@ pub fn retype(letter: Letter, northing: Str, easting: Str) {
 
 pub fn add_station(point: Point) -> Letter? {
   letter = settle(it => it.add(point)) catch refusal {
-    toasts.show(explain(refusal))
+    refuse(refusal)
     return none
   }
 
@@ -112,11 +113,14 @@ pub fn add_station(point: Point) -> Letter? {
 }
 
 pub fn remove_station(letter: Letter) {
-  settle(it => it.remove(letter))
+  settle(it => it.remove(letter)) catch refusal { return refuse(refusal) }
   choose(:nothing)
 }
 
-pub fn clear() { start_from(Plan(newest_plan().conditions)) }
+pub fn clear() {
+  settle(it => it.clear())
+  choose(:nothing)
+}
 
 pub fn start_from(other: Plan) {
   settle(it => it = copy other)
@@ -168,8 +172,4 @@ fn follow_other_tab() {
   @history.clear()
 }
 
-table explain(refusal: Refusal) -> Text {
-  :no_footing      => "A tripod can’t stand on a building, a hedge, the pond or the edge of the map."
-  :crowded         => "Stations have to be at least {plan.min_spacing} ft apart."
-  :no_letters_left => "A plan can have {plan.max_stations} stations, from A to Z."
-}
+pub fn refuse(refusal: Refusal) { toasts.show(explain(refusal)) }

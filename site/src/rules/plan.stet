@@ -9,16 +9,18 @@ import ./sight { Conditions, Range, Season }
 pub const min_spacing = 25
 
 pub const max_stations = 26
+pub const max_pins = 5
 
 // A station keeps its letter, from A to Z, while others come and go.
 pub type Letter = Int where 0 <= it < max_stations
 
-pub data Station { key letter: Letter, at: Point }
+// A pinned station is a control point, which the loop has to run through.
+pub data Station { key letter: Letter, at: Point, is_pinned: Bool = false }
 pub Station is Json
 
 pub fn Station.name(self) -> Text { "{Char(u8(65 + @letter))}" }
 
-pub type Refusal = no_footing | crowded | no_letters_left
+pub type Refusal = no_footing | crowded | no_letters_left | pinned | no_pins_left
 
 // The stations are in the order of the loop.
 pub type Plan { pub readonly stations: List<Station>, pub readonly conditions: Conditions }
@@ -27,8 +29,14 @@ pub type Plan { pub readonly stations: List<Station>, pub readonly conditions: C
   claim every i, a in @stations {
     every j, b in @stations { i == j or (a.letter != b.letter and are_apart(a.at, b.at)) }
   }
+  claim @stations.count(it => it.is_pinned) <= max_pins
 
 pub Plan is Json
+
+// Each station that was pinned is still there: in its place, with its letter and still pinned.
+pub spec fn keeps_pins(before: [Station], after: [Station]) -> Bool {
+  every station in before { not station.is_pinned or after.has(station) }
+}
 
 pub fn Plan.new(conditions: Conditions) -> Plan { Plan { stations: [], conditions } }
 
@@ -94,6 +102,7 @@ pub fn Plan.add(edit self, point: Point) -> Letter {
       and any letter in 0..max_stations { is_free(letter, before) })
   claim if fails { identical(self, old self) }
   claim @conditions == old @conditions
+  claim keeps_pins(before, @stations)
 
   // The others stay where they were, and keep their order.
   claim if succeeds {
@@ -127,7 +136,9 @@ fn Plan.insert(edit self, position: Size, point: Point) -> Letter {
 
 pub fn Plan.move(edit self, letter: Letter, to: Point) {
   claim if fails { identical(self, old self) }
+  claim keeps_pins(old @stations, @stations)
   claim if farm.is_open_ground(to)
+      and not is_pinned_in(old @stations, letter)
       and every other in old @stations { other.letter == letter or are_apart(other.at, to) } {
     succeeds
   }
@@ -139,20 +150,64 @@ pub fn Plan.move(edit self, letter: Letter, to: Point) {
   }
 
   position = @stations.find_where(it => it.letter == letter) else return
+  if @stations[position].is_pinned { fail Refusal.pinned }
   check_room(@stations, Station { letter, at: to })
   @stations[position].at = to
 }
 
 pub fn Plan.remove(edit self, letter: Letter) {
+  claim fails == is_pinned_in(old @stations, letter)
+  claim if fails { identical(self, old self) }
+  claim keeps_pins(old @stations, @stations)
+
   // The others stay where they were, and keep their order.
-  claim @stations == (old @stations).filter(it => it.letter != letter)
+  claim if succeeds {
+    @stations == (old @stations).filter(it => it.letter != letter)
+  }
+
   claim @conditions == old @conditions
-  claim every station: Station {
-    @stations.has(station) == ((old @stations).has(station) and station.letter != letter)
+  claim if succeeds {
+    every station: Station {
+      @stations.has(station) == ((old @stations).has(station) and station.letter != letter)
+    }
   }
 
   position = @stations.find_where(it => it.letter == letter) else return
+  if @stations[position].is_pinned { fail Refusal.pinned }
   _ = @stations.remove(position)
+}
+
+pub fn Plan.clear(edit self) {
+  claim @stations == (old @stations).filter(it => it.is_pinned)
+  claim keeps_pins(old @stations, @stations)
+  claim @conditions == old @conditions
+
+  @stations.retain(it => it.is_pinned)
+}
+
+pub fn Plan.set_pinned(edit self, letter: Letter, is_pinned: Bool) {
+  spec before = old @stations
+  spec is_new_pin = is_pinned and any it in before { it.letter == letter and not it.is_pinned }
+  claim fails == (is_new_pin and before.count(it => it.is_pinned) == 5)
+  claim if fails { identical(self, old self) }
+  claim @conditions == old @conditions and @stations.size == before.size
+  claim every i, station in before {
+    @stations[i]
+      == if succeeds and station.letter == letter {
+        Station { ..station, is_pinned }
+      } else {
+        station
+      }
+  }
+
+  position = @stations.find_where(it => it.letter == letter) else return
+  if @stations[position].is_pinned == is_pinned { return }
+  if is_pinned and @stations.count(it => it.is_pinned) == max_pins { fail Refusal.no_pins_left }
+  @stations[position].is_pinned = is_pinned
+}
+
+spec fn is_pinned_in(stations: [Station], letter: Int) -> Bool {
+  any station in stations { station.letter == letter and station.is_pinned }
 }
 
 spec fn is_free(letter: Int, stations: [Station]) -> Bool {

@@ -65,3 +65,32 @@ test "Add keeps all 26 stations 3 ft from every building and hedge" {
     }
   }
 }
+
+test "a pinned station can't be moved or removed until it's unpinned, and clearing keeps it" {
+  var plan = triangle()
+  plan.set_pinned(1, true)
+  expect plan.move(1, Point(600, 50)) fails :pinned
+  expect plan.remove(1) fails :pinned
+  plan.clear()
+  expect plan.stations == [Station { letter: 1, at: Point(700, 50), is_pinned: true }]
+  plan.set_pinned(1, false)
+  plan.remove(1)
+  expect plan.stations.is_empty()
+}
+
+test "a sixth pin is refused, even in a saved plan" {
+  var plan = Plan.through(List.filled_by(6, i => Point(100 + 30 * i, 50)), winter)
+  for letter in [0, 1, 2, 3, 4, 4] { plan.set_pinned(letter, true) }
+  expect plan.set_pinned(5, true) fails :no_pins_left
+  saved = json.encode(plan)
+  expect json.try_decode<Plan>(saved) == plan
+  expect json.try_decode<Plan>(saved.replace("false", "true")) is none
+}
+
+test "a plan that was saved before there were pins opens as it was" {
+  stations = `[{"letter":2,"at":{"x":100,"y":50}}]`
+  saved = `{"stations":` + stations + `,"conditions":{"season":"winter","range":500}}`
+  opened = json.decode<Plan>(saved)
+  expect opened.stations == [Station { letter: 2, at: Point(100, 50), is_pinned: false }]
+  expect opened.conditions == winter
+}

@@ -159,15 +159,25 @@ pub fn Survey.legs_lost_since(self, earlier: Survey) -> List<Leg> {
     .filter(lost => earlier.legs.any(it => it.shot.line == lost.shot.line and it.shot.is_clear()))
 }
 
-// A station without which the plan would be complete.
+// An unpinned station without which the plan would be complete.
 pub fn Survey.spare_station(self) -> Station? {
   // A crew that takes this advice loses no corner, and its loop still closes.
   claim if result is some(spare) {
     @stations.has(spare) and works(@stations.filter(it => it != spare), @conditions)
   }
 
+  // It never names a pinned station, and it names an unpinned one whenever there's one to name.
+  claim if result is some(spare) {
+    not spare.is_pinned
+  } else {
+    every station in @stations {
+      station.is_pinned or not works(@stations.filter(it => it != station), @conditions)
+    }
+  }
+
   @stations.first_where(
-    spare => Survey(@stations.filter(it => it != spare), @conditions).is_complete()
+    spare => not spare.is_pinned
+      and Survey(@stations.filter(it => it != spare), @conditions).is_complete()
   )
 }
 

@@ -51,3 +51,12 @@ test "in the chief's own plan, three stations in a row can close" {
   survey = survey_of(row, season: :summer, range: 600)
   expect survey.is_closed and survey.unseen().is_empty()
 }
+
+test "the spare station is never a pinned one" {
+  points = [Point(320, 440), Point(640, 200), Point(780, 320), Point(960, 440), Point(640, 680)]
+  cases: List<(List<Int>, Text?)> = [([2], "D"), ([3], "C"), ([2, 3], none)]
+  (pins, spare) = each(cases)
+  var planned = Plan.through(points, Conditions { season: :winter, range: 400 })
+  for letter in pins { planned.set_pinned(letter, true) }
+  expect Survey(planned.stations, planned.conditions).spare_station()?.name() == spare
+}

@@ -1,13 +1,15 @@
 // A position that the chief has typed for a station.
 import ../rules/farm
 import ../rules/geometry { Point }
-import ../rules/plan { Letter, Plan, Refusal, are_apart }
+import ../rules/plan { Letter, Plan, Refusal, are_apart, keeps_pins }
 import ./entries { Position, leads_to, point_at }
+import ./refusals
 
 pub data Refused { reason: Text }
 
 pub fn retype(edit draft: Plan, letter: Letter, northing: Str, easting: Str) {
   claim if fails { identical(draft, old draft) }
+  claim keeps_pins(old draft.stations, draft.stations)
 
   // The station goes to just the place that was typed, and never to somewhere near.
   claim if succeeds {
@@ -18,6 +20,8 @@ pub fn retype(edit draft: Plan, letter: Letter, northing: Str, easting: Str) {
           or leads_to(Position { northing: north, easting: east }, station.at)
       }
   }
+
+  if draft.find(letter)?.is_pinned == true { fail Refused { reason: refusals.explain(:pinned) } }
 
   position = Position {
     northing: whole_feet(northing) else fail not_whole("northing"),
@@ -51,13 +55,18 @@ fn explain(refusal: Refusal, draft: Plan, letter: Letter, point: Point) -> Text 
   }
 
   if farm.pond.has(point) { return "That’s in the pond." }
-  built = farm.obstacles.first_where(it => it.kind != :trees and it.shape.has(point))
-  if built is some(obstacle) { "That’s in the {obstacle.name}." } else { off_the_map }
+  for obstacle in farm.obstacles {
+    if obstacle.kind != :trees and obstacle.shape.has(point) { return "That’s in the {obstacle.name}." }
+  }
+
+  off_the_map
 }
 
 test "feet are whole, with or without the comma" {
   for text in ["4800", "4,800", " 4,800 "] { expect whole_feet(text) == 4800 }
-  for text in ["", ",", "4800.5", "4800.0", "48,00", "4,8,00", "4800,", "4 800", "48e2", "4800 ft"] {
+  for text in [
+    "", ",", "4800.5", "4800.0", "48,00", "4,8,00", "4800,", "4 800", "48e2", "4800 ft",
+  ] {
     expect whole_feet(text) is none
   }
 }
