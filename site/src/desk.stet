@@ -6,6 +6,7 @@ import ./hand
 import ./rules/farm { Corner }
 import ./rules/geometry { Point }
 import ./rules/plan { Letter, Plan, Refusal, Station }
+import ./rules/search
 import ./rules/seasons { Seasons }
 import ./rules/sight { Conditions, Range, Season }
 import ./rules/survey { Survey }
@@ -32,6 +33,7 @@ pub var chosen = Choice.nothing
 
 pub live current = with_carried(@settled, @carried)
 pub live conditions = @current.conditions
+pub live terms = @settled.terms()
 pub live findings = Survey(@current.stations, @conditions)
 pub live both_seasons = Seasons(@findings)
 pub live map_notes = notes_on(@findings, @both_seasons.summer)
@@ -122,9 +124,13 @@ pub fn clear() {
   choose(:nothing)
 }
 
-pub fn start_from(other: Plan) {
-  settle(it => it = copy other)
-  choose(:nothing)
+// A tab that missed another's save may still be offering a plan for the old pins or range.
+pub fn borrow(suggestion: Plan) {
+  if settle(it => search.borrow(edit it, suggestion)) {
+    choose(:nothing)
+  } else {
+    toasts.show("Another tab has changed the plan, so the search is starting over.")
+  }
 }
 
 // Changes the newest saved plan, as one step to undo.

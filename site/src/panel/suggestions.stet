@@ -1,26 +1,30 @@
 // The fewest setups that the search can find, as a score to match or a plan to borrow.
 import worker
 import ../desk
-import ../rules/plan { Plan }
+import ../rules/plan { Plan, Terms }
 import ../rules/search { fewest_setups }
-import ../rules/sight { Conditions, Range, Season }
+import ../rules/sight { Season }
 
 pub view Suggestions() {
   <section class="suggestions">
     <h2>"How few would do?"</h2>
-    // The key starts the search over, so that a plan for another range is never on offer.
-    <Search key={desk.conditions.range} range={desk.conditions.range}/>
+    // The key starts the search over, so that a plan for other terms is never on offer.
+    <Search key={desk.terms} terms={desk.terms}/>
   </section>
 }
 
-view Search(range: Range) {
+view Search(terms: Terms) {
   var found: List<Plan>? = none
 
   task search {
     // This waits for the slider to come to rest.
     await sleep(300ms)
-    reach = range
-    @found = await worker.run(() => plans_for(reach)) else plans_for(reach)
+    wanted = copy terms
+    answers = await all_of(Season.all, season => {
+      await worker.run(() => fewest_setups(wanted, season)) else fewest_setups(wanted, season)
+    })
+
+    @found = answers.filter_map(it => it)
   }
 
   match @found {
@@ -34,15 +38,11 @@ view Search(range: Range) {
       </p>
       <div class="buttons">
         for suggestion in plans key suggestion.conditions.season {
-          <button on.click={desk.start_from(suggestion)}>
+          <button on.click={desk.borrow(suggestion)}>
             "Use {suggestion.conditions.season.name} plan"
           </button>
         }
       </div>
     }
   }
-}
-
-fn plans_for(range: Range) -> List<Plan> {
-  Season.all.filter_map(season => fewest_setups(Conditions { season, range }))
 }

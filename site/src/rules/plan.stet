@@ -33,6 +33,20 @@ pub type Plan { pub readonly stations: List<Station>, pub readonly conditions: C
 
 pub Plan is Json
 
+// What a suggested plan has to fit.
+pub data Terms { pins: List<Station>, range: Range }
+
+// The pins go by letter, so that the loop's order makes no difference to the search.
+pub fn Plan.terms(self) -> Terms {
+  claim result.range == @conditions.range
+  claim every station: Station {
+    result.pins.has(station) == (@stations.has(station) and station.is_pinned)
+  }
+
+  pins = @stations.filter(it => it.is_pinned).sorted_by(it => it.letter)
+  Terms { pins, range: @conditions.range }
+}
+
 // Each station that was pinned is still there: in its place, with its letter and still pinned.
 pub spec fn keeps_pins(before: [Station], after: [Station]) -> Bool {
   every station in before { not station.is_pinned or after.has(station) }
@@ -54,6 +68,24 @@ pub fn Plan.through(points: [Point], conditions: Conditions) -> Plan {
   for point in points { _ = plan.insert(plan.stations.size, point) }
   plan
 }
+
+// A plan for the terms, whose loop goes through the points in order. A pin's point gets that pin,
+// and any other gets the first letter that's free. It's none if that would break a plan's rules.
+pub fn Plan.fitting(terms: Terms, season: Season, points: [Point]) -> Plan? {
+  var plan = Plan(Conditions { season, range: terms.range })
+  for at in points {
+    station = terms.pins.first_where(pin => pin.at == at)
+      else Station { letter: try free_letter(plan.stations, reserved: terms.pins), at }
+    check_room(plan.stations, station) catch _ { return none }
+    if plan.find(station.letter) is not none { return none }
+    if station.is_pinned and plan.pin_count() == max_pins { return none }
+    plan.stations.push(station)
+  }
+
+  plan
+}
+
+fn Plan.pin_count(self) -> Int { @stations.count(it => it.is_pinned) }
 
 pub fn Plan.set_season(edit self, season: Season) {
   claim @stations == old @stations
@@ -124,11 +156,7 @@ fn Plan.insert(edit self, position: Size, point: Point) -> Letter {
     @stations == before[..position] + [Station { letter: result, at: point }] + before[position..]
   }
 
-  var letter: Letter = 0
-  while @stations.any(it => it.letter == letter) {
-    letter = Letter.of(letter + 1) else fail Refusal.no_letters_left
-  }
-
+  letter = free_letter(@stations) else fail Refusal.no_letters_left
   check_room(@stations, Station { letter, at: point })
   @stations.insert(position, Station { letter, at: point })
   letter
@@ -202,12 +230,21 @@ pub fn Plan.set_pinned(edit self, letter: Letter, is_pinned: Bool) {
 
   position = @stations.find_where(it => it.letter == letter) else return
   if @stations[position].is_pinned == is_pinned { return }
-  if is_pinned and @stations.count(it => it.is_pinned) == max_pins { fail Refusal.no_pins_left }
+  if is_pinned and @pin_count() == max_pins { fail Refusal.no_pins_left }
   @stations[position].is_pinned = is_pinned
 }
 
 spec fn is_pinned_in(stations: [Station], letter: Int) -> Bool {
   any station in stations { station.letter == letter and station.is_pinned }
+}
+
+fn free_letter(stations: [Station], reserved: [Station] = []) -> Letter? {
+  var letter: Letter = 0
+  while stations.any(it => it.letter == letter) or reserved.any(it => it.letter == letter) {
+    letter = try Letter.of(letter + 1)
+  }
+
+  letter
 }
 
 spec fn is_free(letter: Int, stations: [Station]) -> Bool {

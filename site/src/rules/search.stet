@@ -2,47 +2,65 @@
 import ./clearance { has_clearance, leaves_room }
 import ./farm
 import ./geometry { Line, Point }
-import ./plan { Plan, Station }
+import ./plan { Plan, Station, Terms, keeps_pins }
 import ./road
-import ./sight { Conditions }
-import ./spots { Spot, legs_to_see, scout }
-import ./survey { Survey, all_see_neighbors, is_seen }
+import ./sight { Season }
+import ./spots { Spot, legs_to_meet, scout }
+import ./survey { Survey, works }
 
 const corner_count = farm.corners.size
-const all_corners = (1 << corner_count) - 1
 
 // More starts take longer, and seldom save a station.
 const start_count = 16
 
-pub fn fewest_setups(conditions: Conditions) -> Plan? {
-  claim if result is some(found) {
-    found.conditions == conditions
-      and found.stations.size >= 3
-      and all_see_neighbors(found.stations, conditions)
-      and every corner in farm.corners { is_seen(corner, found.stations, conditions) }
-  }
+// The search tries no more legs than this, so that it always answers in good time.
+const max_tries = 60_000_000
 
-  // Each line that the page draws has 3 ft to spare.
-  claim if result is some(found) { has_room_to_spare(Survey(found.stations, conditions)) }
-
-  // The loop never doubles back.
-  claim if result is some(found) { has_wide_angles(found.stations) }
-
-  // No tripod stands in traffic.
-  claim if result is some(found) {
-    every station in found.stations { not road.is_paved(station.at) }
-  }
+pub fn fewest_setups(terms: Terms, season: Season) -> Plan? {
+  claim if result is some(found) { found.conditions.season == season and fits(found, terms) }
 
   // The search only proposes, and the proved rules have the last word.
-  found = Plan.through(try shortest_loop(conditions), conditions) catch _ { return none }
-  if is_fit_to_suggest(Survey(found.stations, conditions)) { found } else { none }
+  found = try Plan.fitting(terms, season, try shortest_loop(terms, season))
+  if is_fit_to_suggest(found, terms) { found } else { none }
 }
 
-fn is_fit_to_suggest(drawn: Survey) -> Bool {
-  season = drawn.conditions.season
-  drawn.is_complete()
+// Replaces the plan, unless the suggestion was made for other terms than it has now.
+pub fn borrow(edit current: Plan, suggestion: Plan) -> Bool {
+  claim if result {
+    current == suggestion and fits(current, (old current).terms())
+  } else {
+    identical(current, old current)
+  }
+
+  claim keeps_pins(old current.stations, current.stations)
+
+  if not is_fit_to_suggest(suggestion, current.terms()) { return false }
+  current = copy suggestion
+  true
+}
+
+spec fn fits(found: Plan, terms: Terms) -> Bool {
+  found.conditions.range == terms.range
+    and works(found.stations, found.conditions)
+    // It has the chief's pins, and no others.
+    and every pin in terms.pins { found.stations.has(pin) }
+    and every station in found.stations { not station.is_pinned or terms.pins.has(station) }
+    // Each line that the page draws has 3 ft to spare.
+    and has_room_to_spare(Survey(found.stations, found.conditions))
+    // The loop never doubles back.
+    and has_wide_angles(found.stations)
+    // No tripod is added in traffic.
+    and every station in found.stations { station.is_pinned or not road.is_paved(station.at) }
+}
+
+fn is_fit_to_suggest(found: Plan, terms: Terms) -> Bool {
+  claim if result { fits(found, terms) }
+
+  (drawn, season) = (Survey(found.stations, found.conditions), found.conditions.season)
+  found.terms() == terms
+    and drawn.is_complete()
     and has_wide_angles(drawn.stations)
-    and drawn.stations.all(station => not road.is_paved(station.at))
+    and drawn.stations.all(station => station.is_pinned or not road.is_paved(station.at))
     and drawn.legs.all(leg => leaves_room(farm.obstacles, season, leg.shot.line))
     and drawn.corners.all(
       it => it.shot is some(shot) and leaves_room(farm.obstacles, season, shot.line)
@@ -73,38 +91,74 @@ fn is_wide_angle(previous: Point, station: Point, next: Point) -> Bool {
   1000 * back.side_of(next).abs() >= 364 * back.offset().dot(ahead.offset())
 }
 
-// `legs_to_corner` has a row for each corner, and in it a count for each spot.
-data Terrain { spots: List<Spot>, legs_to_corner: List<List<Int>>, range: Int }
+// `legs_to_goal` has a row for each goal, and `legs_via_pins` one for each set of pins that have
+// been visited. Each row has a count for each spot.
+data Terrain {
+  spots: List<Spot>,
+  pin_count: Int,
+  legs_to_goal: List<List<Int>>,
+  legs_via_pins: List<List<Int>>,
+  range: Int,
+}
 
-// `dead_ends` has, for a spot and the corners seen so far, the most legs that were too few. It
-// ignores the way in, so it can hide a loop that would have turned more widely there.
-data Walk { route: List<Int>, dead_ends: List<u8> }
+// `dead_ends` has, for a spot and the goals met so far, the most legs that were too few. It
+// ignores the way in, so it can hide a loop that would have turned more widely there. A pin is
+// never marked, since no spot nearby can stand in for it.
+data Walk { route: List<Int>, dead_ends: List<u8>, tries_left: Int }
 
-fn shortest_loop(conditions: Conditions) -> List<Point>? {
-  grid = scout(conditions)
-  legs_to_corner = List.filled_by(corner_count, corner => legs_to_see(grid, corner))
-  terrain = Terrain { spots: grid, legs_to_corner, range: conditions.range }
+fn shortest_loop(terms: Terms, season: Season) -> List<Point>? {
+  (grid, pin_count) = (scout(terms, season), terms.pins.size)
+  legs_to_goal = List.filled_by(corner_count + pin_count, goal => legs_to_meet(grid, goal))
+  legs_via_pins = legs_home(legs_to_goal[corner_count..])
+  terrain = Terrain { spots: grid, pin_count, legs_to_goal, legs_via_pins, range: terms.range }
   starts = terrain.starts()
+  var tries_left = max_tries
   for size in 3..=plan.max_stations {
     for start in starts {
+      // A walk gets half of what's left, so that a hard size leaves some for a longer loop.
+      share = tries_left / 2
       var walk = Walk {
         route: [start],
-        dead_ends: List.filled(terrain.spots.size << corner_count, u8(0)),
+        dead_ends: List.filled(terrain.spots.size << terrain.legs_to_goal.size, u8(0)),
+        tries_left: share,
       }
 
-      if walk.finish(terrain, terrain.spots[start].corners, size) {
+      if walk.finish(terrain, terrain.spots[start].goals, size) {
         return walk.route.map(i => terrain.spots[i].at)
       }
+
+      tries_left -= share - walk.tries_left
     }
   }
 
   none
 }
 
-// Every plan has a station that sees the best hidden corner, most likely toward the farm's middle.
+// For each set of visited pins, the fewest legs from each spot through the other pins to the first.
+fn legs_home(legs_to_pin: [List<Int>]) -> List<List<Int>> {
+  legs_to_first = legs_to_pin.first() else return []
+  var rows = List.filled(1 << legs_to_pin.size, legs_to_first)
+  for visited in reverse 0..rows.size - 1 {
+    rows[visited].fill(Int.max_value())
+    for pin, legs in legs_to_pin {
+      if visited & (1 << pin) != 0 { continue }
+      onward = rows[visited | (1 << pin)][pin]
+      for spot, count in legs {
+        rows[visited][spot] = min(rows[visited][spot], count + onward)
+      }
+    }
+  }
+
+  rows
+}
+
+// Every plan has the first pin. With no pins, it still has a station that sees the best hidden
+// corner, most likely toward the farm's middle.
 fn Terrain.starts(self) -> List<Int> {
+  if @pin_count > 0 { return [0] }
+
   everywhere: List<Int> = List.filled_by(@spots.size, i => i)
-  viewers = List.filled_by(corner_count, corner => everywhere.filter(i => @spots[i].sees(corner)))
+  viewers = List.filled_by(corner_count, corner => everywhere.filter(i => @spots[i].meets(corner)))
   fewest = viewers.min_by(it => it.size) else return []
   middle = Point(farm.width / 2, farm.height / 2)
   var starts = fewest.sorted_by(i => Line(@spots[i].at, middle).squared_length())
@@ -112,27 +166,30 @@ fn Terrain.starts(self) -> List<Int> {
   starts
 }
 
-// Extends the route so that it sees the other corners and closes in exactly `legs_left` more legs.
+// Extends the route so that it meets the other goals and closes in exactly `legs_left` more legs.
 // If it can't, it returns false and leaves the route as it was.
-fn Walk.finish(edit self, terrain: Terrain, seen: Int, legs_left: Int) -> Bool {
+fn Walk.finish(edit self, terrain: Terrain, met: Int, legs_left: Int) -> Bool {
   (home, here) = (@route[0], @route[@route.size - 1])
+  goal_count = terrain.legs_to_goal.size
   if legs_left == 1 {
-    return seen == all_corners
+    return met == (1 << goal_count) - 1
       and terrain.spots[here].neighbors.has(home)
       and terrain.can_turn(@route[@route.size - 2], here, home)
       and terrain.can_turn(here, home, @route[1])
   }
 
+  if @tries_left <= 0 { return false }
+  @tries_left -= terrain.spots[here].neighbors.size
   for next in terrain.spots[here].neighbors {
-    seen_next = seen | terrain.spots[next].corners
-    state = (next << corner_count) | seen_next
+    met_next = met | terrain.spots[next].goals
+    state = (next << goal_count) | met_next
     if @dead_ends[state] >= legs_left or @route.has(next) { continue }
     if here != home and not terrain.can_turn(@route[@route.size - 2], here, next) { continue }
-    @dead_ends[state] = u8(legs_left)
-    if not terrain.might_close(next, home, seen_next, legs_left - 1) { continue }
+    if next >= terrain.pin_count { @dead_ends[state] = u8(legs_left) }
+    if not terrain.might_close(next, home, met_next, legs_left - 1) { continue }
 
     @route.push(next)
-    if @finish(terrain, seen_next, legs_left - 1) { return true }
+    if @finish(terrain, met_next, legs_left - 1) { return true }
     @route.pop()
   }
 
@@ -143,10 +200,12 @@ fn Terrain.can_turn(self, previous: Int, here: Int, next: Int) -> Bool {
   is_wide_angle(@spots[previous].at, @spots[here].at, @spots[next].at)
 }
 
-// Whether there are enough legs to get home, and to pass each unseen corner taken by itself.
-fn Terrain.might_close(self, here: Int, home: Int, seen: Int, legs_left: Int) -> Bool {
-  for corner, legs in @legs_to_corner {
-    if seen & (1 << corner) == 0 and legs[here] + legs[home] > legs_left { return false }
+// Whether there are enough legs to get home through the other pins, and to pass each unmet goal
+// taken by itself.
+fn Terrain.might_close(self, here: Int, home: Int, met: Int, legs_left: Int) -> Bool {
+  if @pin_count > 0 and @legs_via_pins[met >> corner_count][here] > legs_left { return false }
+  for goal, legs in @legs_to_goal {
+    if met & (1 << goal) == 0 and legs[here] + legs[home] > legs_left { return false }
   }
 
   Line(@spots[here].at, @spots[home].at).feet() <= legs_left * @range

@@ -1,5 +1,6 @@
+import random
 import ./clearance { gap_between }
-import ./sight { Range, Season }
+import ./sight { Conditions, Range }
 
 // The smaller angle between the two legs at each station, in degrees.
 fn angles_of(drawn: Survey) -> List<F64> {
@@ -10,12 +11,16 @@ fn angles_of(drawn: Survey) -> List<F64> {
 }
 
 // Every plan that a test asks for is measured here, by trigonometry that the search doesn't use.
-fn suggested(season: Season, range: Range) -> Survey {
-  found = fewest_setups(Conditions { season, range }) else panic("no plan was found")
+fn suggested(season: Season, range: Range, pins: [Station] = []) -> Survey {
+  found = fewest_setups(Terms { pins, range }, season) else panic("no plan was found")
   expect found.conditions == Conditions { season, range }
   drawn = Survey(found.stations, found.conditions)
   expect drawn.is_complete()
-  for station in drawn.stations { expect not road.is_paved(station.at) }
+  expect drawn.stations.filter(it => it.is_pinned).sorted_by(it => it.letter) == pins
+  added = drawn.stations.filter(it => not it.is_pinned)
+  free = List.filled_by(26, i => i).filter(letter => not pins.any(it => it.letter == letter))
+  expect added.map(it => Int(it.letter)) == free[..added.size]
+  for station in added { expect not road.is_paved(station.at) }
   for angle in angles_of(drawn) { expect angle >= 20.0 }
   for shot in drawn.legs.map(it => it.shot) + drawn.corners.filter_map(it => it.shot) {
     for obstacle in farm.obstacles.filter(it => it.kind != :trees or season == :summer) {
@@ -67,4 +72,96 @@ test "an angle is wide from 20° up to going straight on, whichever way it faces
 
 test "the winter plan at 450 ft has no station on Tamarack Road" {
   expect not suggested(:winter, 450).stations.map(it => it.at).has(Point(600, 760))
+}
+
+test "with no pins, all 162 plans are the ones from before there were pins" {
+  set_time_limit(240s)
+  var checksum = 0
+  for range in sight.min_range..=sight.max_range by 10 {
+    for station in Season.all.flat_map(season => suggested(season, range).stations) {
+      for number in [Int(station.letter), station.at.x, station.at.y] {
+        checksum = (checksum * 1201 + number) % 1_000_000_007
+      }
+    }
+  }
+
+  expect checksum == 847_044_827
+}
+
+fn pin(letter: plan.Letter, x: Int, y: Int) -> Station {
+  Station { letter, at: Point(x, y), is_pinned: true }
+}
+
+fn counts(range: Range, pins: [Station]) -> List<Int> {
+  Season.all.map(season => suggested(season, range, pins: pins).stations.size)
+}
+
+test "the search builds on two of the first plan's stations, or on all five" {
+  expect counts(400, [pin(0, 410, 320), pin(3, 810, 670)]) == [5, 6]
+  five = [pin(0, 410, 320), pin(1, 660, 235), pin(2, 930, 395), pin(3, 810, 670), pin(4, 545, 655)]
+  expect counts(400, five) == [6, 7]
+}
+
+test "where a pin's shot passes 10 inches from the hay barn, a nearer station takes it" {
+  (season, most) = each((Season.winter, 5), (Season.summer, 6))
+  drawn = suggested(season, 400, pins: [pin(0, 320, 400)])
+  shot = drawn.corners[0].shot else panic("the plan has stations")
+  expect drawn.stations.size <= most and not shot.station.is_pinned and shot.line.feet() < 331
+}
+
+test "a pin in the orchard has only a winter plan, and one beside the machine shed has none" {
+  in_orchard = [pin(0, 275, 565)]
+  expect suggested(:winter, 400, pins: in_orchard).stations.size <= 5
+  expect fewest_setups(Terms { pins: in_orchard, range: 400 }, :summer) is none
+  expect fewest_setups(Terms { pins: [pin(0, 683, 447)], range: 400 }, each(Season.all)) is none
+}
+
+test "pins may stand in the road, on a corner, on the grid or just 25 ft apart" {
+  pins = [pin(2, 600, 750), pin(7, 130, 130), pin(8, 840, 640), pin(9, 815, 640), pin(25, 20, 780)]
+  _ = suggested(each(Season.all), each(200, 1000), pins: pins)
+}
+
+test "pins that crowd the barns get a plan, though ruling out the shorter ones takes too long" {
+  set_time_limit(120s)
+  pins = [pin(0, 470, 484), pin(1, 561, 305), pin(2, 688, 295), pin(3, 727, 490), pin(4, 703, 501)]
+  expect suggested(:summer, 200, pins: pins).stations.size <= 20
+}
+
+test "scattered pins get a plan, if they have 3 ft to spare" {
+  set_time_limit(240s)
+  var chance = random.new(1)
+  for round in 0..40 {
+    (season, range) = (Season.all[round % 2], 200 + 10 * chance.below(1 + 2 * round))
+    var scattered = Plan(Conditions { season, range })
+    while scattered.stations.size <= round % 5 {
+      at = Point(chance.below(1200), chance.below(800))
+      if not leaves_room(farm.obstacles, season, Line(at, at)) { continue }
+      scattered.set_pinned(scattered.add(at), true) catch _ { continue }
+    }
+
+    _ = suggested(season, range, pins: scattered.terms().pins)
+  }
+}
+
+test "a plan can't be borrowed once the pins or the range have changed" {
+  var mine =
+    Plan.through([Point(410, 320), Point(660, 235)], Conditions { season: :winter, range: 400 })
+  mine.set_pinned(0, true)
+  offer = fewest_setups(mine.terms(), :summer) else panic("no plan was found")
+  change = each(0..5)
+  match change {
+    1 => mine.set_pinned(0, false)
+    2 => mine.set_pinned(1, true)
+    3 => mine.set_range(410)
+    4 => {
+      mine.set_pinned(0, false)
+      mine.move(0, Point(411, 320))
+      mine.set_pinned(0, true)
+    }
+    else => {}
+  }
+
+  before = copy mine
+  expect borrow(edit mine, offer) == (change == 0)
+  expect mine == if change == 0 { offer } else { before }
 }

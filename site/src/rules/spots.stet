@@ -2,22 +2,32 @@
 import ./clearance { leaves_room }
 import ./farm
 import ./geometry { Line, Point }
+import ./plan { Terms, are_apart }
 import ./road
-import ./sight { Conditions }
+import ./sight { Conditions, Season }
 
 pub const spacing = 40
 
 const grid = lay_grid()
 
-// `corners` has a bit for each corner in view. `neighbors` has the positions of the other spots in
-// view, with the farthest first.
-pub data Spot { at: Point, corners: Int, neighbors: List<Int> = [] }
+// A loop's goals are to see each corner, and then to stand on each pin. `goals` has a bit for each
+// that this spot meets. `neighbors` has the positions of the other spots in view, with the
+// farthest first.
+pub data Spot { at: Point, goals: Int, neighbors: List<Int> = [] }
 
-pub fn Spot.sees(self, corner: Int) -> Bool { @corners & (1 << corner) != 0 }
+pub fn Spot.meets(self, goal: Int) -> Bool { @goals & (1 << goal) != 0 }
 
-pub fn scout(conditions: Conditions) -> List<Spot> {
-  points = grid.filter(at => not has_narrow_shot(at, conditions))
-  var spots = points.map(at => Spot { at, corners: corners_seen(at, conditions) })
+// The pins are the first spots.
+pub fn scout(terms: Terms, season: Season) -> List<Spot> {
+  conditions = Conditions { season, range: terms.range }
+  pins = terms.pins.map(it => it.at)
+  points = pins + grid.filter(
+    at => pins.all(pin => are_apart(pin, at))
+      and not farm.corners.any(it => is_narrow(Line(at, it.at), conditions))
+  )
+
+  var spots = points.map(at => Spot { at, goals: corners_seen(at, pins, conditions) })
+  for i in 0..pins.size { spots[i].goals |= 1 << (farm.corners.size + i) }
   for i, from in points {
     for j in i + 1..points.size {
       if not is_usable(Line(from, points[j]), conditions) { continue }
@@ -31,12 +41,12 @@ pub fn scout(conditions: Conditions) -> List<Spot> {
   spots
 }
 
-// For each spot, the fewest legs to one that sees the corner, or `spots.size` if there's no way.
-pub fn legs_to_see(spots: [Spot], corner: Int) -> List<Int> {
-  var legs: List<Int> = spots.map(spot => if spot.sees(corner) { 0 } else { spots.size })
+// For each spot, the fewest legs to one that meets the goal, or `spots.size` if there's no way.
+pub fn legs_to_meet(spots: [Spot], goal: Int) -> List<Int> {
+  var legs: List<Int> = spots.map(spot => if spot.meets(goal) { 0 } else { spots.size })
   var waiting = Deque<Int>()
   for i, spot in spots {
-    if spot.sees(corner) { waiting.push_back(i) }
+    if spot.meets(goal) { waiting.push_back(i) }
   }
 
   while waiting.pop_front() is some(here) {
@@ -64,23 +74,27 @@ fn lay_grid() -> List<Point> {
   )
 }
 
-fn corners_seen(from: Point, conditions: Conditions) -> Int {
+fn corners_seen(from: Point, pins: [Point], conditions: Conditions) -> Int {
   var bits = 0
   for i, corner in farm.corners {
-    if is_usable(Line(from, corner.at), conditions) { bits |= 1 << i }
+    line = Line(from, corner.at)
+    if not is_usable(line, conditions) { continue }
+    rivals = pins
+      .map(pin => Line(pin, corner.at))
+      .filter(it => it.squared_length() <= line.squared_length())
+    if not rivals.any(it => is_narrow(it, conditions)) { bits |= 1 << i }
   }
 
   bits
 }
 
 // The page draws the shortest clear shot to a corner, even if another station has a wider one. So
-// a spot that sees any corner with too little to spare is no place for a station.
-fn has_narrow_shot(from: Point, conditions: Conditions) -> Bool {
-  shots = farm.corners.map(it => Line(from, it.at)).filter(line => conditions.reaches(line))
-  shots.any(
-    line => not is_usable(line, conditions)
-      and sight.look(farm.obstacles, conditions, line) == :clear
-  )
+// a spot that sees any corner with too little to spare is no place to add a station. If a pin does,
+// that corner has to be seen from nearer.
+fn is_narrow(line: Line, conditions: Conditions) -> Bool {
+  conditions.reaches(line)
+    and not is_usable(line, conditions)
+    and sight.look(farm.obstacles, conditions, line) == :clear
 }
 
 // The range is tried first because that's quick, and rules out most pairs.

@@ -56,7 +56,9 @@ fn explain(refusal: Refusal, draft: Plan, letter: Letter, point: Point) -> Text 
 
   if farm.pond.has(point) { return "That’s in the pond." }
   for obstacle in farm.obstacles {
-    if obstacle.kind != :trees and obstacle.shape.has(point) { return "That’s in the {obstacle.name}." }
+    if obstacle.kind != :trees and obstacle.shape.has(point) {
+      return "That’s in the {obstacle.name}."
+    }
   }
 
   off_the_map
