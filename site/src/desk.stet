@@ -119,6 +119,10 @@ pub fn remove_station(letter: Letter) {
   choose(:nothing)
 }
 
+pub fn set_pinned(letter: Letter, is_pinned: Bool) {
+  settle(it => it.set_pinned(letter, is_pinned)) catch refusal { refuse(refusal) }
+}
+
 pub fn clear() {
   settle(it => it.clear())
   choose(:nothing)

@@ -71,7 +71,11 @@ view StationTable(rows: List<StationEntry>) {
         match field {
           "position.northing" => "{row.position.northing.with_commas()}"
           "position.easting" => "{row.position.easting.with_commas()}"
-          "is_off_parcel" => if row.is_off_parcel { <b>"Off the parcel"</b> }
+          "is_off_parcel" => {
+            if row.is_control_point { <b>"Control point"</b> }
+            if row.is_control_point and row.is_off_parcel { " · " }
+            if row.is_off_parcel { <b>"Off the parcel"</b> }
+          }
           else => "{@table.cell_text(row, field)}"
         }
       }

@@ -68,6 +68,16 @@ pub fn type_position(tab: BrowserTab, name: Str, northing: Str, easting: Str) {
   tab.click("Move {name}")
 }
 
+pub fn pin(tab: BrowserTab, name: Str) {
+  tab.press_in("Station {name}", "enter")
+  tab.click("Pin {name} as a control point")
+}
+
+// The field book's rows for the stations, such as "A | 4,810 | 5,280 | Control point".
+pub fn station_rows(tab: BrowserTab) -> List<Text> {
+  tab.texts(css(".stations tbody td")).chunks(4).map(cells => cells.join(" | "))
+}
+
 pub fn open_plan(points: [Point], width: Int) -> BrowserTab {
   conditions = Conditions { season: :winter, range: 400 }
   tab = open_blank_tab()

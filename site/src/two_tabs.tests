@@ -1,7 +1,10 @@
 // Each thing that can be done to a plan, while another tab has it open too.
 import json
 import test_tabs { BrowserTab, becomes_true, css, open_tab }
-import ./helpers { click_map, draft, drag, open_page, season_switch, start_drag, stations_on }
+import ./helpers {
+  click_map, draft, drag, open_page, season_switch, start_drag, stations_on, pin, station_rows,
+  type_position,
+}
 import ./rules/geometry { Point }
 import ./rules/plan { Plan }
 import ./rules/sight { Conditions }
@@ -12,6 +15,8 @@ type Step =
   | click_station
   | drag_station
   | nudge
+  | retype
+  | pin_station
   | click_ground
   | add
   | remove
@@ -27,6 +32,8 @@ fn take_step(tab: BrowserTab, step: Step) {
     :click_station => click_map(tab, 660, 235)
     :drag_station => drag(tab, (660, 235), (600, 200))
     :nudge => tab.press_in("Station B", "left")
+    :retype => type_position(tab, "B", "4,900", "5,500")
+    :pin_station => pin(tab, "C")
     :click_ground => click_map(tab, 330, 440)
     :add => tab.click("Add")
     :remove => tab.press_in("Station B", "delete")
@@ -99,9 +106,9 @@ test "another tab takes away Undo exactly when it changes the stations" {
   set_time_limit(300s)
   other = tab_in_use("shared")
   tab = tab_in_use("shared")
-  before = stations_on(tab)
+  before = station_rows(tab)
   take_step(other, each(Step.all))
-  expect tab.is_disabled("Undo") == (stations_on(tab) != before)
+  expect tab.is_disabled("Undo") == (station_rows(tab) != before)
 }
 
 test "another tab's move calls off a drag, even in a tab that has saved nothing" {
@@ -110,4 +117,34 @@ test "another tab's move calls off a drag, even in a tab that has saved nothing"
   take_step(other, :nudge)
   tab.pointer_up()
   expect stations_on(tab)[1] == "B 650 235"
+}
+
+test "a tab that missed another's pin can't move, rename or remove that station" {
+  set_time_limit(300s)
+  tab = tab_in_use("frozen")
+  var theirs = json.decode<Plan>(tab.stored(:local, "plan") else panic("the tab has saved"))
+  theirs.set_pinned(1, true)
+  tab.store(:local, "plan", json.encode(theirs), is_heard: false)
+  for step in [each(Step.all), :undo] {
+    take_step(tab, step)
+    saved = json.decode<Plan>(tab.stored(:local, "plan") else panic("the tab has saved"))
+    expect saved.find(1) == theirs.find(1)
+  }
+}
+
+test "when another tab moves a pin, the old suggestions go and the new ones have it" {
+  tab = open_tab("/")
+  pin(tab, "A")
+  expect becomes_true(10s, () => tab.is_visible("Use winter plan"))
+  stored = tab.stored(:local, "plan") else panic("the pin was saved")
+  is_heard = each(false, true)
+  tab.store(:local, "plan", stored.replace(`"y":320`, `"y":330`), is_heard: is_heard)
+  if not is_heard {
+    tab.click("Use winter plan")
+    expect tab.has_text(css(".toast"), "Another tab has changed the plan")
+  }
+
+  expect stations_on(tab) == ["A 410 330"] + draft[1..] and not tab.is_visible("Use winter plan")
+  take_step(tab, :borrow)
+  expect stations_on(tab).has("A 410 330") and tab.has_text(css("h1"), "Every corner is seen")
 }

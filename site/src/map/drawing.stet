@@ -6,6 +6,9 @@ import ../rules/sight { Obstacle }
 
 pub data Tree { at: Point, radius: Int }
 
+// A control point's symbol. It fits inside a station's ring.
+pub const triangle: Text = "0,-22 19,11 -19,11"
+
 // The `points` of an SVG polygon.
 pub fn outline(points: [Point]) -> Text { points.map(it => "{it.x},{it.y}").join(" ") }
 

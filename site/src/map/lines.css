@@ -13,6 +13,7 @@ path { fill: none }
 .key { display: flex; flex-wrap: wrap; gap: 0.2rem 1.25rem; margin: 0; padding: 0; list-style: none }
 .key li { display: flex; align-items: center; gap: 0.4rem; margin: 0 }
 .key svg { width: 2.2rem }
+.control { fill: var(--ink) }
 
 @media screen and (max-width: 44rem) {
   .key { display: grid; grid-template-columns: auto auto; gap: 0.1rem 0.4rem; font-size: 0.7rem }

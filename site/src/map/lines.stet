@@ -1,6 +1,7 @@
 // The sight lines: the loop's legs, and one shot at each corner.
 import ../rules/geometry { Point }
 import ../rules/survey { Shot, Survey }
+import ./drawing { triangle }
 
 pub view SightLines(survey: Survey) {
   <g aria-hidden="true">
@@ -48,6 +49,9 @@ pub view LineKey() {
       </g>
     </Swatch>
     <Swatch label="Out of range"><g class="leg"><path class="too-far" d="M0 0H44"/></g></Swatch>
+    <Swatch label="Control point">
+      <polygon class="control" points={triangle} transform="translate(22 3) scale(0.55)"/>
+    </Swatch>
   </ul>
 }
 

@@ -15,7 +15,7 @@ text { font-size: 15px; font-weight: 700; fill: var(--paper); text-anchor: middl
 .station :is(.ring, .tripod) { pointer-events: none }
 
 .station { cursor: var(--station-cursor, grab); outline: none }
-.corner { cursor: pointer; outline: none }
+.corner, .pinned { cursor: pointer; outline: none }
 
 @media screen {
   :is(.station, .corner):hover .ring, .chosen .ring { fill: #fff; fill-opacity: 0.55; stroke: var(--ink); stroke-width: 1.5 }

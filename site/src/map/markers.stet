@@ -4,7 +4,7 @@ import ../rules/farm
 import ../rules/geometry { Line, Point }
 import ../rules/plan { Letter, Station }
 import ../rules/survey { Coverage }
-import ./drawing { outline }
+import ./drawing { outline, triangle }
 import ./pointer
 import ./viewport
 
@@ -73,12 +73,13 @@ pub view StationMarker(station: Station) {
   <g
     id="station-{station.letter}"
     class="station"
+    class.pinned={station.is_pinned}
     transform="translate({station.at.x} {station.at.y})"
     class.chosen={desk.chosen_station?.letter == station.letter}
     role="button"
     tabindex="0"
-    aria-label="Station {station.name()}"
-    aria-describedby="how-to"
+    aria-label="Station {station.name()}{if station.is_pinned { ", pinned" } else { "" }}"
+    aria-describedby={if station.is_pinned { none } else { some("how-to") }}
     on.focus={if not pointer.gave_focus() { show_station(station.letter) }}
     on.keydown={press(event)}
     on.pointerdown={pointer.press_station(station, event)}
@@ -87,8 +88,12 @@ pub view StationMarker(station: Station) {
     <Grip station={station}/>
     <g class="symbol">
       <circle class="ring" r={station_radius}/>
-      <path class="tripod" d="M0 0V-20M0 0 17.3 10M0 0-17.3 10"/>
-      <circle class="head" r="13"/>
+      if station.is_pinned {
+        <polygon class="head" points={triangle}/>
+      } else {
+        <path class="tripod" d="M0 0V-20M0 0 17.3 10M0 0-17.3 10"/>
+        <circle class="head" r="13"/>
+      }
       <text>{station.name()}</text>
     </g>
   </g>

@@ -10,7 +10,14 @@ import ../rules/plan { Letter, Station }
 // station doesn't jump when it's picked up by its edge.
 data Grip { pointer: Int, east: Int, south: Int }
 
+// A click or a tap may slip by this many pixels, and still not be a drag.
+const slip = 6.0
+
 var grip: Grip? = none
+
+// Where on the screen a pinned station was pressed, until the pointer tries to drag it.
+var pin_pressed_at: (F64, F64)? = none
+
 var finger_on_corner: Int? = none
 var ground_presses = gestures.Pointers.new()
 
@@ -25,6 +32,7 @@ pub fn press_station(station: Station, event: PointerEvent) {
   @grip = Grip { pointer: event.id, east: station.at.x - at.x, south: station.at.y - at.y }
   desk.pick_up(station.letter)
   desk.choose(:station(station.letter))
+  @pin_pressed_at = if desk.carried?.is_pinned == true { (event.client_x, event.client_y) } else { none }
 }
 
 pub fn press_corner(event: PointerEvent) {
@@ -50,6 +58,10 @@ pub fn move(event: PointerEvent) {
   if @grip is some(grip) and grip.pointer == event.id {
     at = point_under(event)
     desk.carry_to(Point.nearest(F64(at.x + grip.east), F64(at.y + grip.south)))
+    if @pin_pressed_at is some((x, y)) and (event.client_x - x).hypot(event.client_y - y) > slip {
+      @pin_pressed_at = none
+      desk.refuse(:pinned)
+    }
   }
 }
 

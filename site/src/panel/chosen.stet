@@ -1,4 +1,5 @@
-// The chosen station's position, to read or to type.
+// The chosen station's position, to read or to type, and its pin.
+import icons { Icon }
 import ../desk
 import ../map/markers { show_station }
 import ../rules/plan { Station }
@@ -45,6 +46,21 @@ pub view PositionForm(station: Station?) {
     <button disabled={station is none}>{button_label("Move", station)}</button>
     <p role="alert">{@reason}</p>
   </form>
+}
+
+pub view PinButton(station: Station?) {
+  <button
+    disabled={station is none}
+    on.click={if station is some(it) { desk.set_pinned(it.letter, not it.is_pinned) }}
+  >
+    if station?.is_pinned == true {
+      <Icon name={icons.pin_off}/>
+      {button_label("Unpin", station)}
+    } else {
+      <Icon name={icons.pin}/>
+      "{button_label("Pin", station)} as a control point"
+    }
+  </button>
 }
 
 fn button_label(verb: Str, station: Station?) -> Text {

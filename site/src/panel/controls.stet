@@ -4,7 +4,7 @@ import ../desk
 import ../hand
 import ../map/markers { show_station }
 import ../rules/sight
-import ./chosen { PositionForm }
+import ./chosen { PinButton, PositionForm }
 
 pub view SeasonSwitch() {
   // Changing the season never moves a station, whether it's settled or being dragged.
@@ -46,11 +46,12 @@ pub view StationTools() {
       } else {
         <button class="remove" disabled>"Remove"</button>
       }
-      <button disabled={desk.current.stations.is_empty()} on.click={desk.clear()}>
+      <button disabled={desk.current.stations.all(it => it.is_pinned)} on.click={desk.clear()}>
         "Clear all"
       </button>
     </div>
     <PositionForm station={desk.chosen_station}/>
+    <PinButton station={desk.chosen_station}/>
     <div class="buttons">
       <button disabled={not desk.can_undo} on.click={desk.step(:back)}>
         <Icon name={icons.undo_2}/>"Undo"

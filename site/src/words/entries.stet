@@ -14,7 +14,7 @@ pub const datum = 5000
 pub data Position { northing: Int, easting: Int }
 pub Position is fields.Fields
 
-pub data StationEntry { name: Text, position: Position, is_off_parcel: Bool }
+pub data StationEntry { name: Text, position: Position, is_control_point: Bool, is_off_parcel: Bool }
 pub StationEntry is fields.Fields
 
 pub data Finding { text: Text, is_fault: Bool }
@@ -34,12 +34,14 @@ pub fn station_entries(stations: [Station]) -> List<StationEntry> {
   claim every i, entry in result {
     entry.name == stations[i].name()
       and leads_to(entry.position, stations[i].at)
+      and entry.is_control_point == stations[i].is_pinned
       and entry.is_off_parcel == not covers(farm.parcel, stations[i].at)
   }
 
   stations.map(station => StationEntry {
     name: station.name(),
     position: position_of(station.at),
+    is_control_point: station.is_pinned,
     is_off_parcel: not farm.parcel.has(station.at),
   })
 }
