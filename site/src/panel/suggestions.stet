@@ -4,6 +4,7 @@ import ../desk
 import ../rules/plan { Plan, Terms }
 import ../rules/search { fewest_setups }
 import ../rules/sight { Season }
+import ../words/no_plan { why_no_plan }
 
 pub view Suggestions() {
   <section class="suggestions">
@@ -27,22 +28,31 @@ view Search(terms: Terms) {
     @found = answers.filter_map(it => it)
   }
 
-  match @found {
-    none => <p>"Trying tripods all over the farm…"</p>
-    some([]) => <p>"The search found no plan at this range."</p>
-    some(plans) => {
-      counts = plans.map(it => "{it.stations.size} in {it.conditions.season.name}").join(" and ")
-      <p>
-        "At this range, a quick search gets by with " <b>{counts}</b>
-        ". It doesn’t try every spot, so you may beat it."
-      </p>
-      <div class="buttons">
-        for suggestion in plans key suggestion.conditions.season {
-          <button on.click={desk.borrow(suggestion)}>
-            "Use {suggestion.conditions.season.name} plan"
-          </button>
-        }
-      </div>
+  if @found is some(plans) {
+    <Offers plans={plans}/>
+    for season in Season.all {
+      if plans.any(it => it.conditions.season == season) { continue }
+      <p class="no-plan">{why_no_plan(terms.pins, season)}</p>
     }
+  } else {
+    <p>"Trying tripods all over the farm…"</p>
   }
+}
+
+view Offers(plans: [Plan]) {
+  if plans.is_empty() { return }
+
+  counts = plans.map(it => "{it.stations.size} in {it.conditions.season.name}").join(" and ")
+
+  <p>
+    "At this range, a quick search gets by with " <b>{counts}</b>
+    ". It doesn’t try every spot, so you may beat it."
+  </p>
+  <div class="buttons">
+    for suggestion in plans key suggestion.conditions.season {
+      <button on.click={desk.borrow(suggestion)}>
+        "Use {suggestion.conditions.season.name} plan"
+      </button>
+    }
+  </div>
 }

@@ -1,5 +1,5 @@
-import test_tabs { becomes_true, open_tab }
-import ../helpers { draft, season_switch, stations_on, text_of }
+import test_tabs { becomes_true, css, open_tab }
+import ../helpers { draft, pin, season_switch, stations_on, text_of, type_position }
 
 with test_tabs
 
@@ -22,4 +22,39 @@ test "a new range withdraws the old suggestions at once" {
   tab.type("Instrument range", "500")
   expect not tab.is_visible("Use winter plan")
   expect becomes_true(10s, () => tab.is_visible("3 in winter and 4 in summer"))
+}
+
+test "pinning or unpinning starts the search over, and moving another station doesn't" {
+  tab = open_tab("/")
+  expect becomes_true(10s, () => tab.is_visible("Use winter plan"))
+  pin(tab, "A")
+  expect not tab.is_visible("Use winter plan")
+  expect becomes_true(10s, () => tab.is_visible("Use winter plan"))
+  tab.press_in("Station B", "left")
+  tab.click("Use winter plan")
+  expect tab.is_visible("Use winter plan")
+  tab.press_in("Station A, pinned", "enter")
+  tab.click("Unpin A")
+  expect not tab.is_visible("Use winter plan")
+}
+
+test "a pin in the orchard has a winter plan, and the page says why there's none for summer" {
+  tab = open_tab("/")
+  type_position(tab, "A", "4,565", "5,145")
+  pin(tab, "A")
+  expect becomes_true(10s, () => tab.is_visible("Use winter plan"))
+  expect not tab.is_visible("Use summer plan") and text_of(tab, ".suggestions b") == "5 in winter"
+  expect text_of(tab, ".no-plan") == "There’s no summer plan, because station A is in the orchard."
+}
+
+test "a pin beside the machine shed has no plan in either season" {
+  tab = open_tab("/")
+  type_position(tab, "A", "4,683", "5,553")
+  pin(tab, "A")
+  expect becomes_true(10s, () => tab.count(css(".no-plan")) > 0)
+  expect tab.texts(css(".suggestions p")) == [
+    "There’s no winter plan, because station A is within 3 ft of the machine shed.",
+    "There’s no summer plan, because station A is within 3 ft of the machine shed.",
+  ]
+  expect tab.count(css(".suggestions button")) == 0
 }

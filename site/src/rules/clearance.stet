@@ -3,7 +3,7 @@ import ./geometry { Fraction, Line, Offset }
 import ./shape { Shape }
 import ./sight { Obstacle, Season, blocks }
 
-const least_gap = 3
+pub const least_gap = 3
 
 pub fn leaves_room(obstacles: [Obstacle], season: Season, line: Line) -> Bool {
   claim if result { has_clearance(obstacles, season, line) }

@@ -1,0 +1,1 @@
+.no-plan { color: var(--fault) }
