@@ -11,8 +11,8 @@ import ./panel/delay { DelayCheck }
 import ./panel/suggestions { Suggestions }
 import ./words/summary { deck, headline }
 
-// `desk.revise` moves no station, whatever change it's handed. The season's switch and the range's
-// slider each claim that they have no other way to save.
+// `desk.revise` moves no station, whatever change it's handed. The season's switch, the range's
+// slider and "Stay on the parcel" each claim that they have no other way to save.
 claim before desk.supersede(was, now) { now.stations == was.stations }
 
 with Printer = BrowserPrinter {}

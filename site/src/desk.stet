@@ -61,7 +61,9 @@ pub fn set_season(season: Season) { revise(it => it.set_season(season)) }
 
 pub fn set_range(range: Range) { revise(it => it.set_range(range)) }
 
-// Changes the season or the range of the newest saved plan, which may be another tab's.
+pub fn set_stays_on_parcel(is_on: Bool) { revise(it => it.set_stays_on_parcel(is_on)) }
+
+// Changes a setting of the newest saved plan, which may be another tab's.
 fn revise(change: pure fn(edit Plan)) {
   @saved.change(newest => {
     var next = copy newest
@@ -128,7 +130,7 @@ pub fn clear() {
   choose(:nothing)
 }
 
-// A tab that missed another's save may still be offering a plan for the old pins or range.
+// A tab that missed another's save may still be offering a plan for the old terms.
 pub fn borrow(suggestion: Plan) {
   if settle(it => search.borrow(edit it, suggestion)) {
     choose(:nothing)
@@ -160,7 +162,7 @@ pub fn newest_plan() -> Plan {
 
 pub type Direction = back | forward
 
-// Undo and Redo bring back stations, and leave the season and the range as they're set now.
+// Undo and Redo bring back stations, and leave the settings as they are now.
 pub fn step(direction: Direction) {
   put_back()
   var restored = newest_plan()
@@ -171,6 +173,7 @@ pub fn step(direction: Direction) {
 
   restored.set_season(@conditions.season)
   restored.set_range(@conditions.range)
+  restored.set_stays_on_parcel(@settled.stays_on_parcel)
   save(restored)
 }
 

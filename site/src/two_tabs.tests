@@ -26,6 +26,7 @@ type Step =
   | redo
   | flip_season
   | set_range
+  | tick_parcel
 
 fn take_step(tab: BrowserTab, step: Step) {
   match step {
@@ -46,6 +47,7 @@ fn take_step(tab: BrowserTab, step: Step) {
     :redo => tab.press("ctrl+shift+z")
     :flip_season => tab.click(season_switch)
     :set_range => tab.type("Instrument range", "600")
+    :tick_parcel => tab.click("Stay on the parcel")
   }
 }
 

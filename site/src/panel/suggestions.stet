@@ -1,6 +1,7 @@
 // The fewest setups that the search can find, as a score to match or a plan to borrow.
 import worker
 import ../desk
+import ../hand
 import ../rules/plan { Plan, Terms }
 import ../rules/search { fewest_setups }
 import ../rules/sight { Season }
@@ -9,9 +10,24 @@ import ../words/no_plan { why_no_plan }
 pub view Suggestions() {
   <section class="suggestions">
     <h2>"How few would do?"</h2>
+    <ParcelCheckbox/>
     // The key starts the search over, so that a plan for other terms is never on offer.
     <Search key={desk.terms} terms={desk.terms}/>
   </section>
+}
+
+view ParcelCheckbox() {
+  claim never uses Storage except [desk.revise]
+  claim never uses hand.hold except [desk.follow_other_tab]
+
+  <label>
+    <input
+      type="checkbox"
+      checked={desk.terms.stays_on_parcel}
+      on.change={desk.set_stays_on_parcel(checked)}
+    />
+    "Stay on the parcel"
+  </label>
 }
 
 view Search(terms: Terms) {

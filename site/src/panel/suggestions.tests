@@ -1,5 +1,5 @@
 import test_tabs { becomes_true, css, open_tab }
-import ../helpers { draft, pin, season_switch, stations_on, text_of, type_position }
+import ../helpers { draft, pin, season_switch, station_rows, stations_on, text_of, type_position }
 
 with test_tabs
 
@@ -57,4 +57,46 @@ test "a pin beside the machine shed has no plan in either season" {
     "There’s no summer plan, because station A is within 3 ft of the machine shed.",
   ]
   expect tab.count(css(".suggestions button")) == 0
+}
+
+const stay = "Stay on the parcel"
+
+test "staying on the parcel moves no station, and binds only those that the search adds" {
+  tab = open_tab("/")
+  tab.type("Instrument range", "500")
+  expect becomes_true(10s, () => tab.is_visible("Use winter plan"))
+  headline = text_of(tab, "h1, .deck")
+  tab.click(stay)
+  expect not tab.is_visible("Use winter plan")
+  expect stations_on(tab) == draft and text_of(tab, "h1, .deck") == headline
+
+  expect becomes_true(10s, () => tab.is_visible("3 in winter and 4 in summer"))
+  for season in ["winter", "summer"] {
+    tab.click("Use {season} plan")
+    expect not station_rows(tab).any(it => it.contains("Off the parcel"))
+  }
+
+  type_position(tab, "A", "4,380", "5,470")
+  pin(tab, "A")
+  expect becomes_true(10s, () => tab.is_visible("3 in winter and 5 in summer"))
+  for season in ["winter", "summer"] {
+    tab.click("Use {season} plan")
+    expect station_rows(tab).filter(it => it.contains("Off the parcel"))
+      == ["A | 4,380 | 5,470 | Control point · Off the parcel"]
+  }
+}
+
+test "the checkbox starts off and is saved, and Undo, Redo and Clear all leave it alone" {
+  tab = open_tab("/")
+  tab.press_in("Station A", "down")
+  expect not tab.is_checked(stay)
+  tab.click(stay)
+  for button in ["Undo", "Redo", "Clear all", "Undo", "Undo"] {
+    tab.click(button)
+    expect tab.is_checked(stay)
+  }
+
+  expect stations_on(tab) == draft and tab.is_disabled("Undo")
+  tab.reload()
+  expect tab.is_checked(stay)
 }

@@ -22,8 +22,12 @@ pub fn Station.name(self) -> Text { "{Char(u8(65 + @letter))}" }
 
 pub type Refusal = no_footing | crowded | no_letters_left | pinned | no_pins_left
 
-// The stations are in the order of the loop.
-pub type Plan { pub readonly stations: List<Station>, pub readonly conditions: Conditions }
+// The stations are in the order of the loop. `stays_on_parcel` binds only the search.
+pub type Plan {
+  pub readonly stations: List<Station>,
+  pub readonly conditions: Conditions,
+  pub readonly stays_on_parcel: Bool = false,
+}
   claim every station in @stations { farm.is_open_ground(station.at) }
   // allow(slow-guard): There are only 26 letters, so a longer list soon fails.
   claim every i, a in @stations {
@@ -34,17 +38,17 @@ pub type Plan { pub readonly stations: List<Station>, pub readonly conditions: C
 pub Plan is Json
 
 // What a suggested plan has to fit.
-pub data Terms { pins: List<Station>, range: Range }
+pub data Terms { pins: List<Station>, range: Range, stays_on_parcel: Bool }
 
 // The pins go by letter, so that the loop's order makes no difference to the search.
 pub fn Plan.terms(self) -> Terms {
-  claim result.range == @conditions.range
+  claim result.range == @conditions.range and result.stays_on_parcel == @stays_on_parcel
   claim every station: Station {
     result.pins.has(station) == (@stations.has(station) and station.is_pinned)
   }
 
   pins = @stations.filter(it => it.is_pinned).sorted_by(it => it.letter)
-  Terms { pins, range: @conditions.range }
+  Terms { pins, range: @conditions.range, stays_on_parcel: @stays_on_parcel }
 }
 
 // Each station that was pinned is still there: in its place, with its letter and still pinned.
@@ -73,6 +77,7 @@ pub fn Plan.through(points: [Point], conditions: Conditions) -> Plan {
 // and any other gets the first letter that's free. It's none if that would break a plan's rules.
 pub fn Plan.fitting(terms: Terms, season: Season, points: [Point]) -> Plan? {
   var plan = Plan(Conditions { season, range: terms.range })
+  plan.stays_on_parcel = terms.stays_on_parcel
   for at in points {
     station = terms.pins.first_where(pin => pin.at == at)
       else Station { letter: try free_letter(plan.stations, reserved: terms.pins), at }
@@ -99,6 +104,13 @@ pub fn Plan.set_range(edit self, range: Range) {
   claim @conditions == Conditions { season: old @conditions.season, range }
 
   @conditions.range = range
+}
+
+pub fn Plan.set_stays_on_parcel(edit self, stays_on_parcel: Bool) {
+  claim @stations == old @stations and @conditions == old @conditions
+  claim @stays_on_parcel == stays_on_parcel
+
+  @stays_on_parcel = stays_on_parcel
 }
 
 pub fn Plan.find(self, letter: Letter) -> Station? {

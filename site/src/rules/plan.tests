@@ -92,5 +92,5 @@ test "a plan that was saved before there were pins opens as it was" {
   saved = `{"stations":` + stations + `,"conditions":{"season":"winter","range":500}}`
   opened = json.decode<Plan>(saved)
   expect opened.stations == [Station { letter: 2, at: Point(100, 50), is_pinned: false }]
-  expect opened.conditions == winter
+  expect opened.conditions == winter and not opened.stays_on_parcel
 }

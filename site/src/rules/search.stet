@@ -4,6 +4,7 @@ import ./farm
 import ./geometry { Line, Point }
 import ./plan { Plan, Station, Terms, keeps_pins }
 import ./road
+import ./shape { covers }
 import ./sight { Season }
 import ./spots { Spot, legs_to_meet, scout }
 import ./survey { Survey, works }
@@ -41,6 +42,7 @@ pub fn borrow(edit current: Plan, suggestion: Plan) -> Bool {
 
 spec fn fits(found: Plan, terms: Terms) -> Bool {
   found.conditions.range == terms.range
+    and found.stays_on_parcel == terms.stays_on_parcel
     and works(found.stations, found.conditions)
     // It has the chief's pins, and no others.
     and every pin in terms.pins { found.stations.has(pin) }
@@ -51,6 +53,10 @@ spec fn fits(found: Plan, terms: Terms) -> Bool {
     and has_wide_angles(found.stations)
     // No tripod is added in traffic.
     and every station in found.stations { station.is_pinned or not road.is_paved(station.at) }
+    // Nor is one added on a neighbor's land, if the chief has ruled that out.
+    and every station in found.stations {
+      station.is_pinned or not terms.stays_on_parcel or covers(farm.parcel, station.at)
+    }
 }
 
 fn is_fit_to_suggest(found: Plan, terms: Terms) -> Bool {
@@ -60,11 +66,15 @@ fn is_fit_to_suggest(found: Plan, terms: Terms) -> Bool {
   found.terms() == terms
     and drawn.is_complete()
     and has_wide_angles(drawn.stations)
-    and drawn.stations.all(station => station.is_pinned or not road.is_paved(station.at))
+    and drawn.stations.all(station => station.is_pinned or may_add(station.at, terms))
     and drawn.legs.all(leg => leaves_room(farm.obstacles, season, leg.shot.line))
     and drawn.corners.all(
       it => it.shot is some(shot) and leaves_room(farm.obstacles, season, shot.line)
     )
+}
+
+fn may_add(point: Point, terms: Terms) -> Bool {
+  not road.is_paved(point) and (not terms.stays_on_parcel or farm.parcel.has(point))
 }
 
 spec fn has_room_to_spare(drawn: Survey) -> Bool {

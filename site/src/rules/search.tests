@@ -11,8 +11,14 @@ fn angles_of(drawn: Survey) -> List<F64> {
 }
 
 // Every plan that a test asks for is measured here, by trigonometry that the search doesn't use.
-fn suggested(season: Season, range: Range, pins: [Station] = []) -> Survey {
-  found = fewest_setups(Terms { pins, range }, season) else panic("no plan was found")
+fn suggested(
+  season: Season,
+  range: Range,
+  pins: [Station] = [],
+  stays_on_parcel: Bool = false,
+) -> Survey {
+  found =
+    fewest_setups(Terms { pins, range, stays_on_parcel }, season) else panic("no plan was found")
   expect found.conditions == Conditions { season, range }
   drawn = Survey(found.stations, found.conditions)
   expect drawn.is_complete()
@@ -21,6 +27,7 @@ fn suggested(season: Season, range: Range, pins: [Station] = []) -> Survey {
   free = List.filled_by(26, i => i).filter(letter => not pins.any(it => it.letter == letter))
   expect added.map(it => Int(it.letter)) == free[..added.size]
   for station in added { expect not road.is_paved(station.at) }
+  if stays_on_parcel { expect added.all(it => farm.parcel.has(it.at)) }
   for angle in angles_of(drawn) { expect angle >= 20.0 }
   for shot in drawn.legs.map(it => it.shot) + drawn.corners.filter_map(it => it.shot) {
     for obstacle in farm.obstacles.filter(it => it.kind != :trees or season == :summer) {
@@ -112,8 +119,12 @@ test "where a pin's shot passes 10 inches from the hay barn, a nearer station ta
 test "a pin in the orchard has only a winter plan, and one beside the machine shed has none" {
   in_orchard = [pin(0, 275, 565)]
   expect suggested(:winter, 400, pins: in_orchard).stations.size <= 5
-  expect fewest_setups(Terms { pins: in_orchard, range: 400 }, :summer) is none
-  expect fewest_setups(Terms { pins: [pin(0, 683, 447)], range: 400 }, each(Season.all)) is none
+  expect fewest_setups(Terms { pins: in_orchard, range: 400, stays_on_parcel: false }, :summer)
+    is none
+  expect fewest_setups(
+    Terms { pins: [pin(0, 683, 447)], range: 400, stays_on_parcel: false },
+    each(Season.all),
+  ) is none
 }
 
 test "pins may stand in the road, on a corner, on the grid or just 25 ft apart" {
@@ -143,12 +154,25 @@ test "scattered pins get a plan, if they have 3 ft to spare" {
   }
 }
 
-test "a plan can't be borrowed once the pins or the range have changed" {
+test "on the parcel, both seasons have a plan at every stop of the slider" {
+  set_time_limit(240s)
+  for range in sight.min_range..=sight.max_range by 10 {
+    for season in Season.all { _ = suggested(season, range, stays_on_parcel: true) }
+  }
+}
+
+test "a pin in the map's corner is too far from the parcel for 200 ft, and the search gives up" {
+  set_time_limit(120s)
+  pins = [pin(0, 410, 320), pin(1, 1180, 780), pin(2, 930, 395), pin(3, 20, 20), pin(4, 545, 655)]
+  expect fewest_setups(Terms { pins, range: 200, stays_on_parcel: true }, :winter) is none
+}
+
+test "a plan can't be borrowed once the pins, the range or the checkbox have changed" {
   var mine =
     Plan.through([Point(410, 320), Point(660, 235)], Conditions { season: :winter, range: 400 })
   mine.set_pinned(0, true)
   offer = fewest_setups(mine.terms(), :summer) else panic("no plan was found")
-  change = each(0..5)
+  change = each(0..6)
   match change {
     1 => mine.set_pinned(0, false)
     2 => mine.set_pinned(1, true)
@@ -158,6 +182,7 @@ test "a plan can't be borrowed once the pins or the range have changed" {
       mine.move(0, Point(411, 320))
       mine.set_pinned(0, true)
     }
+    5 => mine.set_stays_on_parcel(true)
     else => {}
   }
 

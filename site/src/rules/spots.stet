@@ -22,7 +22,8 @@ pub fn scout(terms: Terms, season: Season) -> List<Spot> {
   conditions = Conditions { season, range: terms.range }
   pins = terms.pins.map(it => it.at)
   points = pins + grid.filter(
-    at => pins.all(pin => are_apart(pin, at))
+    at => (not terms.stays_on_parcel or farm.parcel.has(at))
+      and pins.all(pin => are_apart(pin, at))
       and not farm.corners.any(it => is_narrow(Line(at, it.at), conditions))
   )
 
