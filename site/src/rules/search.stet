@@ -2,12 +2,13 @@
 import ./clearance { has_clearance, leaves_room }
 import ./farm
 import ./geometry { Line, Point }
-import ./plan { Plan, Station, Terms, keeps_pins }
+import ./plan { Plan, Station, Terms, are_apart, keeps_pins }
 import ./road
 import ./shape { covers }
 import ./sight { Season }
-import ./spots { Spot, legs_to_meet, scout }
+import ./spots { Spot, legs_to_see, scout }
 import ./survey { Survey, works }
+import ./tours
 
 const corner_count = farm.corners.size
 
@@ -15,7 +16,7 @@ const corner_count = farm.corners.size
 const start_count = 16
 
 // The search tries no more legs than this, so that it always answers in good time.
-const max_tries = 60_000_000
+const max_tries = 40_000_000
 
 pub fn fewest_setups(terms: Terms, season: Season) -> Plan? {
   claim if result is some(found) { found.conditions.season == season and fits(found, terms) }
@@ -101,13 +102,13 @@ fn is_wide_angle(previous: Point, station: Point, next: Point) -> Bool {
   1000 * back.side_of(next).abs() >= 364 * back.offset().dot(ahead.offset())
 }
 
-// `legs_to_goal` has a row for each goal, and `legs_via_pins` one for each set of pins that have
-// been visited. Each row has a count for each spot.
+// `legs_to_corner` has a row for each corner, and in it a count for each spot. `legs_home` is the
+// tours' table, and is empty if there are no pins.
 data Terrain {
   spots: List<Spot>,
   pin_count: Int,
-  legs_to_goal: List<List<Int>>,
-  legs_via_pins: List<List<Int>>,
+  legs_to_corner: List<List<Int>>,
+  legs_home: List<u8>,
   range: Int,
 }
 
@@ -118,9 +119,10 @@ data Walk { route: List<Int>, dead_ends: List<u8>, tries_left: Int }
 
 fn shortest_loop(terms: Terms, season: Season) -> List<Point>? {
   (grid, pin_count) = (scout(terms, season), terms.pins.size)
-  legs_to_goal = List.filled_by(corner_count + pin_count, goal => legs_to_meet(grid, goal))
-  legs_via_pins = legs_home(legs_to_goal[corner_count..])
-  terrain = Terrain { spots: grid, pin_count, legs_to_goal, legs_via_pins, range: terms.range }
+  goal_count = corner_count + pin_count
+  legs_to_corner = List.filled_by(corner_count, corner => legs_to_see(grid, corner))
+  legs_home = if pin_count > 0 { tours.legs_home(grid, goal_count) } else { [] }
+  terrain = Terrain { spots: grid, pin_count, legs_to_corner, legs_home, range: terms.range }
   starts = terrain.starts()
   var tries_left = max_tries
   for size in 3..=plan.max_stations {
@@ -129,7 +131,7 @@ fn shortest_loop(terms: Terms, season: Season) -> List<Point>? {
       share = tries_left / 2
       var walk = Walk {
         route: [start],
-        dead_ends: List.filled(terrain.spots.size << terrain.legs_to_goal.size, u8(0)),
+        dead_ends: List.filled(terrain.spots.size << goal_count, u8(0)),
         tries_left: share,
       }
 
@@ -144,31 +146,13 @@ fn shortest_loop(terms: Terms, season: Season) -> List<Point>? {
   none
 }
 
-// For each set of visited pins, the fewest legs from each spot through the other pins to the first.
-fn legs_home(legs_to_pin: [List<Int>]) -> List<List<Int>> {
-  legs_to_first = legs_to_pin.first() else return []
-  var rows = List.filled(1 << legs_to_pin.size, legs_to_first)
-  for visited in reverse 0..rows.size - 1 {
-    rows[visited].fill(Int.max_value())
-    for pin, legs in legs_to_pin {
-      if visited & (1 << pin) != 0 { continue }
-      onward = rows[visited | (1 << pin)][pin]
-      for spot, count in legs {
-        rows[visited][spot] = min(rows[visited][spot], count + onward)
-      }
-    }
-  }
-
-  rows
-}
-
 // Every plan has the first pin. With no pins, it still has a station that sees the best hidden
 // corner, most likely toward the farm's middle.
 fn Terrain.starts(self) -> List<Int> {
   if @pin_count > 0 { return [0] }
 
   everywhere: List<Int> = List.filled_by(@spots.size, i => i)
-  viewers = List.filled_by(corner_count, corner => everywhere.filter(i => @spots[i].meets(corner)))
+  viewers = List.filled_by(corner_count, corner => everywhere.filter(i => @spots[i].sees(corner)))
   fewest = viewers.min_by(it => it.size) else return []
   middle = Point(farm.width / 2, farm.height / 2)
   var starts = fewest.sorted_by(i => Line(@spots[i].at, middle).squared_length())
@@ -180,7 +164,7 @@ fn Terrain.starts(self) -> List<Int> {
 // If it can't, it returns false and leaves the route as it was.
 fn Walk.finish(edit self, terrain: Terrain, met: Int, legs_left: Int) -> Bool {
   (home, here) = (@route[0], @route[@route.size - 1])
-  goal_count = terrain.legs_to_goal.size
+  goal_count = corner_count + terrain.pin_count
   if legs_left == 1 {
     return met == (1 << goal_count) - 1
       and terrain.spots[here].neighbors.has(home)
@@ -193,10 +177,15 @@ fn Walk.finish(edit self, terrain: Terrain, met: Int, legs_left: Int) -> Bool {
   for next in terrain.spots[here].neighbors {
     met_next = met | terrain.spots[next].goals
     state = (next << goal_count) | met_next
-    if @dead_ends[state] >= legs_left or @route.has(next) { continue }
+    if @dead_ends[state] >= legs_left { continue }
+    if not terrain.might_close(next, home, met_next, legs_left - 1) {
+      @dead_ends[state] = u8(legs_left)
+      continue
+    }
+
+    if @crowds(terrain, next) { continue }
     if here != home and not terrain.can_turn(@route[@route.size - 2], here, next) { continue }
     if next >= terrain.pin_count { @dead_ends[state] = u8(legs_left) }
-    if not terrain.might_close(next, home, met_next, legs_left - 1) { continue }
 
     @route.push(next)
     if @finish(terrain, met_next, legs_left - 1) { return true }
@@ -206,16 +195,25 @@ fn Walk.finish(edit self, terrain: Terrain, met: Int, legs_left: Int) -> Bool {
   false
 }
 
+// The spots off the grid can be too near others for one loop to have both.
+fn Walk.crowds(self, terrain: Terrain, next: Int) -> Bool {
+  @route.any(it => not are_apart(terrain.spots[it].at, terrain.spots[next].at))
+}
+
 fn Terrain.can_turn(self, previous: Int, here: Int, next: Int) -> Bool {
   is_wide_angle(@spots[previous].at, @spots[here].at, @spots[next].at)
 }
 
-// Whether there are enough legs to get home through the other pins, and to pass each unmet goal
-// taken by itself.
+// Whether there are enough legs to get home, and to meet the other goals on the way. With no pins,
+// it's quicker to take each unseen corner by itself than to make a table for every start.
 fn Terrain.might_close(self, here: Int, home: Int, met: Int, legs_left: Int) -> Bool {
-  if @pin_count > 0 and @legs_via_pins[met >> corner_count][here] > legs_left { return false }
-  for goal, legs in @legs_to_goal {
-    if met & (1 << goal) == 0 and legs[here] + legs[home] > legs_left { return false }
+  if @pin_count > 0 {
+    goal_count = corner_count + @pin_count
+    return @legs_home[(here << goal_count) | (met ^ ((1 << goal_count) - 1))] <= legs_left
+  }
+
+  for corner, legs in @legs_to_corner {
+    if met & (1 << corner) == 0 and legs[here] + legs[home] > legs_left { return false }
   }
 
   Line(@spots[here].at, @spots[home].at).feet() <= legs_left * @range

@@ -132,10 +132,16 @@ test "pins may stand in the road, on a corner, on the grid or just 25 ft apart" 
   _ = suggested(each(Season.all), each(200, 1000), pins: pins)
 }
 
-test "pins that crowd the barns get a plan, though ruling out the shorter ones takes too long" {
+test "pins that crowd the barns get a plan, even at the shortest range" {
   set_time_limit(120s)
   pins = [pin(0, 470, 484), pin(1, 561, 305), pin(2, 688, 295), pin(3, 727, 490), pin(4, 703, 501)]
-  expect suggested(:summer, 200, pins: pins).stations.size <= 20
+  expect suggested(:summer, 200, pins: pins).stations.size <= 18
+}
+
+test "a pin gets a plan in a nook that the grid misses" {
+  // These are between the barn and the silo, and between the woodlot and the boundary.
+  nook = each(pin(0, 640, 380), pin(0, 860, 115))
+  _ = suggested(:summer, each(200, 400, 800), pins: [nook], stays_on_parcel: true)
 }
 
 test "scattered pins get a plan, if they have 3 ft to spare" {

@@ -15,18 +15,14 @@ const grid = lay_grid()
 // farthest first.
 pub data Spot { at: Point, goals: Int, neighbors: List<Int> = [] }
 
-pub fn Spot.meets(self, goal: Int) -> Bool { @goals & (1 << goal) != 0 }
+pub fn Spot.sees(self, corner: Int) -> Bool { @goals & (1 << corner) != 0 }
 
 // The pins are the first spots.
 pub fn scout(terms: Terms, season: Season) -> List<Spot> {
   conditions = Conditions { season, range: terms.range }
   pins = terms.pins.map(it => it.at)
-  points = pins + grid.filter(
-    at => (not terms.stays_on_parcel or farm.parcel.has(at))
-      and pins.all(pin => are_apart(pin, at))
-      and not farm.corners.any(it => is_narrow(Line(at, it.at), conditions))
-  )
-
+  on_grid = grid.filter(at => suits(at, terms, conditions))
+  points = pins + on_grid + pins.flat_map(pin => ways_out(pin, on_grid, terms, conditions))
   var spots = points.map(at => Spot { at, goals: corners_seen(at, pins, conditions) })
   for i in 0..pins.size { spots[i].goals |= 1 << (farm.corners.size + i) }
   for i, from in points {
@@ -42,12 +38,12 @@ pub fn scout(terms: Terms, season: Season) -> List<Spot> {
   spots
 }
 
-// For each spot, the fewest legs to one that meets the goal, or `spots.size` if there's no way.
-pub fn legs_to_meet(spots: [Spot], goal: Int) -> List<Int> {
-  var legs: List<Int> = spots.map(spot => if spot.meets(goal) { 0 } else { spots.size })
+// For each spot, the fewest legs to one that sees the corner, or `spots.size` if there's no way.
+pub fn legs_to_see(spots: [Spot], corner: Int) -> List<Int> {
+  var legs: List<Int> = spots.map(spot => if spot.sees(corner) { 0 } else { spots.size })
   var waiting = Deque<Int>()
   for i, spot in spots {
-    if spot.meets(goal) { waiting.push_back(i) }
+    if spot.sees(corner) { waiting.push_back(i) }
   }
 
   while waiting.pop_front() is some(here) {
@@ -67,12 +63,41 @@ fn lay_grid() -> List<Point> {
     for y in spacing..farm.height by spacing { points.push(Point(x, y)) }
   }
 
-  // A station right beside a corner would hide its marker.
-  points.filter(
-    at => farm.is_open_ground(at)
-      and not road.is_paved(at)
-      and farm.corners.all(it => Line(at, it.at).feet() > 30)
-  )
+  points.filter(has_footing)
+}
+
+// A pin in a nook may see little of the grid. So on each bearing where it sees none, this has the
+// farthest place in view.
+fn ways_out(pin: Point, on_grid: [Point], terms: Terms, conditions: Conditions) -> List<Point> {
+  in_view = on_grid.map(at => Line(pin, at)).filter(line => is_usable(line, conditions))
+  azimuths = in_view.map(line => line.azimuth())
+  var points = List<Point>()
+  for degrees in 0..360 by 3 {
+    if azimuths.any(it => ((it - F64(degrees)).abs() - 180.0).abs() > 170.0) { continue }
+    ray = List.filled_by(conditions.range / 10 + 1, i => pin.toward(F64(degrees), F64(i * 10)))
+    farthest = ray.last_where(
+      at => is_usable(Line(pin, at), conditions)
+        and suits(at, terms, conditions)
+        and has_footing(at)
+    )
+
+    if farthest is some(at) { points.push(at) }
+  }
+
+  points
+}
+
+// A station right beside a corner would hide its marker.
+fn has_footing(at: Point) -> Bool {
+  farm.is_open_ground(at)
+    and not road.is_paved(at)
+    and farm.corners.all(it => Line(at, it.at).feet() > 30)
+}
+
+fn suits(at: Point, terms: Terms, conditions: Conditions) -> Bool {
+  (not terms.stays_on_parcel or farm.parcel.has(at))
+    and terms.pins.all(pin => are_apart(pin.at, at))
+    and not farm.corners.any(it => is_narrow(Line(at, it.at), conditions))
 }
 
 fn corners_seen(from: Point, pins: [Point], conditions: Conditions) -> Int {

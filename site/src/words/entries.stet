@@ -14,7 +14,13 @@ pub const datum = 5000
 pub data Position { northing: Int, easting: Int }
 pub Position is fields.Fields
 
-pub data StationEntry { name: Text, position: Position, is_control_point: Bool, is_off_parcel: Bool }
+pub data StationEntry {
+  name: Text,
+  position: Position,
+  is_control_point: Bool,
+  is_off_parcel: Bool,
+}
+
 pub StationEntry is fields.Fields
 
 pub data Finding { text: Text, is_fault: Bool }
