@@ -195,6 +195,15 @@ pub proof fn clear_legs_close(survey: Survey) {
   }
 }
 
+// Only the stations' places count, so pinning one covers no other corner and closes no loop.
+pub proof fn pins_change_no_finding(a: Survey, b: Survey) {
+  require a.conditions == b.conditions and a.stations.size == b.stations.size
+  require every i, station in a.stations { station.at == b.stations[i].at }
+
+  claim a.is_closed == b.is_closed
+  claim every i, coverage in a.corners { coverage.is_covered() == b.corners[i].is_covered() }
+}
+
 fn shoot_leg(from: Station, to: Station, conditions: Conditions) -> Leg {
   claim result.to == to and is_shot(result.shot, from, to.at, conditions)
   claim result.shot.is_clear() == can_see(farm.obstacles, conditions, Line(from.at, to.at))
