@@ -12,6 +12,7 @@ A newspaper map of a made-up farm, for finding how few tripod setups will see ev
 - **Drag a station,** or click open ground to add one. The headline names the unseen corners, a red cross marks where a line strikes, and the notes say why.
 - **Flip the season,** and set the instrument's range. Two insets show whether the plan survives a delay.
 - **Click a station** to light up what it can see, or **a corner** to light up where it can be seen from.
+- **Type a station's northing and easting, and pin it** as a control point. The search then builds on the pins.
 - **Match the search's count** of setups, or borrow its plan. Then print the field book, which says where to set up and lists every shot.
 
 The arrow keys move the focused station 10 ft, or 1 ft with Shift. Delete removes it, Escape calls off a drag, and Ctrl+Z and Ctrl+Shift+Z undo and redo. The plan is saved in the browser.
@@ -55,9 +56,21 @@ Decided here:
 - A station can stand among trees, where summer blinds it. It can't stand on a building, a hedge or the pond, or within 25 ft of another. There can be 26, from A to Z.
 - One shot is drawn to each corner: the shortest clear one, or else the nearest station's. A line that's both blocked and too long is shown as blocked.
 - Distances are shown rounded up to the foot.
-- Undo brings back stations, and leaves the season and the range alone. Borrowing a plan switches to its season.
+- A typed comma has to be in its place, so "48,00" is refused, and so is "4800.0". What was refused stays in the field with the reason, until the station moves or another is chosen. A zoomed map pans to a typed position.
+- Add's 3 ft binds only the button. A click, a drag or a typed position can put a station closer.
+- A press on a pinned station is a click until it has moved 6 pixels.
+- Undo brings back stations and their pins, and leaves the season and the range alone. Borrowing a plan switches to its season.
 - A marker is wholly in view when its focus ring is. The map never pans past its own edge, so a station right beside that edge can still have its ring cut. A click or a tap doesn't pan the map.
 - The printout has the whole map, without the screen's zoom or shading.
+
+## The search's limits
+
+"The search found no plan" doesn't mean that there's none, and its count isn't always the least possible.
+
+- It adds stations on a 40 ft grid. Where a pin sees none of the grid, it also tries the farthest place in view, on every third degree. So it can miss a pin that has only a sliver of a view, or that's barely in range of the parcel.
+- It adds none within 30 ft of a corner, and none whose clear shot to any corner has under 3 ft to spare, even if another station would take that shot.
+- It can overlook a loop that turns widely enough only by another way in. With no pins, it starts from just 16 spots.
+- It stops at 26 stations, or after trying 40 million legs for a season. That's a count and not a clock, so a slow device takes longer. On the machine that built this, five pins took 1 to 2 seconds, and giving up took under 3.
 
 ## What's proved
 
@@ -69,34 +82,41 @@ The claims are about calls that return, and don't say that the code never panics
 | **Corners** (survey). Rule 1 holds of every plan, and the list of unseen corners has those and no others. A corner's shot runs to it from a station of the plan, and is the shortest clear one, or else the shortest of all. | Drawing the shot, and rounding its strike and its length to the foot, are tested. |
 | **The loop** (survey). It's called closed exactly when it has three stations or more and each sees both neighbors. Each leg runs from a station to the next. Every leg and shot says truly whether it's clear, too long or blocked, and by what. | Drawing the legs, the field book's rows, and the insets' "loop closed" are tested. |
 | **Clearance** (clearance). If a line is said to leave room, every point of it is at least 3 ft from every point of each outline that blocks in that season. | That every line with 3 ft to spare is accepted, even exactly 3 ft, is tested. |
-| **Positions** (words/entries). The field book has an entry for each station that it's given, in order, and for each corner. Measuring an entry's northing and easting off from corner 1 leads exactly to that point. A station is marked exactly when it's outside an edge of the parcel. | Showing the entries, with their commas, is tested. So is that the parcel is convex. |
-| **The season** (plan, app, panel/controls). Setting the season or the range moves no station. The handlers of the switch and the slider save only plans with the same stations, and leave a dragged station alone. | This rests on Stet's experimental model of a page, and trusts the few lines of `desk.revise` and `desk.supersede` to save the plan that was compared. It doesn't cover what a tab does when another saves. That's tested, and so is that each control sets the value that it shows. |
+| **Positions** (words/entries). The field book has an entry for each station that it's given, in order, and for each corner. Measuring an entry's northing and easting off from corner 1 leads exactly to that point. A station is marked off the parcel exactly when it's outside an edge of it, and as a control point exactly when it's pinned. | Showing the entries, with their commas, is tested. So is that the parcel is convex. |
+| **The season** (plan, app, panel/). Setting the season, the range or "Stay on the parcel" moves no station. The handlers of those three controls save only plans with the same stations, and leave a dragged station alone. | This rests on Stet's experimental model of a page, and trusts the few lines of `desk.revise` and `desk.supersede` to save the plan that was compared. It doesn't cover what a tab does when another saves. That's tested, and so is that each control sets the value that it shows. |
 | **A delay** (seasons, survey, words/summary). The two seasons' surveys have the plan's stations and range. The verdict is "Yes" exactly when the plan works in both, and "No" exactly when it works only in winter. The corners and legs that summer takes are exactly those that could be shot before and can't now. | Naming those corners and legs in words is tested. |
 | **The headline** (words/summary). It begins "Every corner is seen", and the line under it "The loop is closed", exactly when that's so. | The rest of their words are tested, including the corners' numbers. |
 | **Stations** (plan, farm). A plan's stations have different letters, are at least 25 ft apart, and are on open ground. That's all the ground at least 20 ft inside the map and off the buildings, the hedges and the pond. | That a dragged station slides to open ground *nearby* is tested. |
-| **Changes** (plan). Adding succeeds exactly on open, uncrowded ground while a letter is free, and the station joins where it adds the least walking. A move to such ground succeeds. Adding, moving and removing keep the season, the range, and the other stations' places and order. A change that's refused changes nothing. | Walking is counted in the feet that the page shows, whose rounding is tested. So are the choice of letter, and that the pointer, the keys and the buttons call these rules. |
+| **Changes** (plan). Adding succeeds exactly on open, uncrowded ground while a letter is free, and the station joins where it adds the least walking. An unpinned station's move to such ground succeeds. Adding, moving and removing keep the season, the range, and the other stations' places and order. A change that's refused changes nothing. | Walking is counted in the feet that the page shows, whose rounding is tested. So are the choice of letter, and that the pointer, the keys and the buttons call these rules. |
+| **Pins** (plan, survey). A plan has at most five, and pinning is refused exactly when it would make a sixth. Adding, moving, retyping, removing, clearing and borrowing each keep every pinned station in its place, with its letter and its pin. Clearing keeps nothing else. Pinning changes only that station's pin. Two plans with the same places, season and range cover the same corners and close alike, whatever their pins and checkbox. | That Undo, Redo, a drag and another tab leave a pin alone is tested. So is that the other changes leave the checkbox alone. |
+| **Typing** (words/typed). If a typed position is accepted, the station is exactly at the numbers that were read. If it's refused, nothing changes. | Reading the numbers, accepting a good position and wording the reason are tested. |
 
 ## What's checked on every call
 
 The page checks these as it runs, and it's proved to offer nothing that fails the check:
 
-- A suggested plan sees every corner and closes, in its season and at the range that's set, with 3 ft to spare on each leg and each corner's shot.
-- It has no angle under 20°, and no station on the road. Measuring the angles and finding the paving are only tested. Each errs on the safe side, by 0.002° and a tenth of an inch at most.
-- The plan works without a station that a note says can go.
+- A suggested plan sees every corner and closes, in its season and at the range that's set, with 3 ft to spare on each leg and each corner's shot. It has the chief's pins and no others, and if "Stay on the parcel" is ticked, its other stations are on the parcel.
+- It has no angle under 20°, and no added station on the road. Measuring the angles and finding the paving are only tested. Each errs on the safe side, by 0.002° and a tenth of an inch at most.
+- All of that is checked again as a plan is borrowed, against the pins, the range and the checkbox of the plan that it replaces.
+- The plan works without a station that a note says can go. That station isn't pinned, and one is named whenever an unpinned one can go.
+- The place that Add picks is at least 3 ft from every building and hedge.
 
 ## What's only tested
 
 - What the page draws, and that each view is given the current plan. For generated plans, every line, strike and unseen corner is read back from the map and the insets, along with the field book's findings and the headline's numbers.
 - That each obstacle is drawn just where it blocks, on the map and the insets, and the road just where the search avoids it.
-- The notes, the distances and the bearings.
+- The notes, the count of those left off the map, the distances and the bearings.
 - Dragging, touch, the keys, Undo, saving, and panning to a marker.
 - That a tab builds on another's save even if it missed it, and that another tab ends a drag or Undo only by changing the stations.
-- That the search finds a plan at every stop of the slider. It tries only part of a 40 ft grid, so its count isn't always the least possible.
+- That the search finds a plan at every stop of the slider, on the parcel or not, and for a sample of pins. With no pins and the checkbox off, all 162 plans are the ones from before there were pins.
+- The added stations' letters, what's said when there's no plan, and that the search starts over when it should.
+- That a plan from before there were pins still opens.
+- That the place names are drawn over the lines.
 - The lit ground, in both seasons. It's drawn from 720 rays, and is tested to be right to within 10 ft of a shadow's edge, north to south and east to west.
 - That the print styles show the map, every station and every shot, with none cut off, however the map is zoomed, and that numbers line up under their headings.
-- That the field book fits a phone.
+- That the field book fits a phone, with a gap after a leg's feet.
 
-Nothing checks colors or opacity, the browser's print dialog, or how a printout breaks into sheets.
+Nothing checks colors or opacity, the names' halos, the browser's print dialog, or how a printout breaks into sheets. The search's speed was measured by hand.
 
 ## The code
 
