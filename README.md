@@ -7,12 +7,17 @@ A newspaper map of a made-up farm, for finding how few tripod setups will see ev
     stet prove          # proves the claims
     stet release        # writes the site to site/dist
 
+## A question for the owner
+
+Should Reletter be allowed to change a pinned station's letter? Its ticket doesn't mention pins, and rule 4 says that nothing does. So for now a relettering that would is refused, and the page names the stations to unpin. Lettering round the pins was the other choice, but it would leave the book out of walking order.
+
 ## Using it
 
 - **Drag a station,** or click open ground to add one. The headline names the unseen corners, a red cross marks where a line strikes, and the notes say why.
 - **Flip the season,** and set the instrument's range. Two insets show whether the plan survives a delay.
 - **Click a station** to light up what it can see, or **a corner** to light up where it can be seen from.
 - **Type a station's northing and easting, and pin it** as a control point. The search then builds on the pins.
+- **Reletter from the station where the crew parks,** so that the stakes read A, B, C as it walks.
 - **Match the search's count** of setups, or borrow its plan. Then print the field book, which says where to set up and lists every shot.
 
 The arrow keys move the focused station 10 ft, or 1 ft with Shift. Delete removes it, Escape calls off a drag, and Ctrl+Z and Ctrl+Shift+Z undo and redo. The plan is saved in the browser.
@@ -30,6 +35,8 @@ From the owner, and these must always hold too:
 4. While a station is pinned, nothing moves it, changes its letter or takes it out of the plan.
 5. A plan can be borrowed only if it fits the pins, the range and "Stay on the parcel" as they stand. It sees every corner and closes, with 3 ft to spare and no angle under 20°.
 6. Pins and "Stay on the parcel" never change which corners a plan covers, or whether its loop is closed.
+7. Relettering never moves, adds or removes a station, and each keeps its two neighbors.
+8. Relettering never changes which corners are covered, or whether the loop is closed.
 
 Also from the owner:
 
@@ -43,6 +50,8 @@ Also from the owner:
 - Pinning or unpinning is one Undo step, and counts as changing the stations. Pins are saved, and a plan that was saved before there were pins opens with none.
 - A suggested plan has each pinned station, in its place, with its letter and still pinned, in any order. The 3 ft and the 20° bind them too. Added stations take the first free letters.
 - The search starts over when the pins, the range or the checkbox change, and answers within about five seconds. If a season has no plan, the page says so and offers the other's. It names any pinned station that's in or within 3 ft of something that blocks in that season, and the thing.
+- Reletter makes the chosen station A, and the others B, C and so on, round the loop in its present direction. The field book then starts from it, and it stays chosen. It works on any number of stations, whether or not the loop is closed.
+- Relettering is one Undo step, unless it changes nothing. It's saved, and counts as changing the stations. Only the button reletters.
 - Add puts a station at least 3 ft from every building and hedge.
 - The map has room for up to six notes, and a wide screen says how many more there are. No line strikes through a place name.
 - The field book gives a northing and an easting in whole feet for each station, in the loop's order, and for each corner. Both are 5,000 at corner 1, and north is up the map. Thousands have a comma.
@@ -58,6 +67,7 @@ Decided here:
 - Distances are shown rounded up to the foot.
 - A typed comma has to be in its place, so "48,00" is refused, and so is "4800.0". What was refused stays in the field with the reason, until the station moves or another is chosen. A zoomed map pans to a typed position.
 - Add's 3 ft binds only the button. A click, a drag or a typed position can put a station closer.
+- If relettering would change a pinned station's letter, nothing changes, and the page names each such station. If every pin would keep its letter, it goes ahead.
 - A press on a pinned station is a click until it has moved 6 pixels.
 - Undo brings back stations and their pins, and leaves the season and the range alone. Borrowing a plan switches to its season.
 - A marker is wholly in view when its focus ring is. The map never pans past its own edge, so a station right beside that edge can still have its ring cut. A click or a tap doesn't pan the map.
