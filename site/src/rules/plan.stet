@@ -246,6 +246,22 @@ pub fn Plan.set_pinned(edit self, letter: Letter, is_pinned: Bool) {
   @stations[position].is_pinned = is_pinned
 }
 
+// The pinned stations whose letters a relettering would have changed.
+pub data PinsInTheWay { pins: List<Station> }
+
+// Starts the loop at this station, and letters it A, B, C from there.
+pub fn Plan.reletter(edit self, first: Letter) {
+  start = @stations.find_where(it => it.letter == first) else return
+  var relettered = List<Station>(), pins = List<Station>()
+  for i, station in @stations[start..] + @stations[..start] {
+    if station.is_pinned and station.letter != i { pins.push(station) }
+    relettered.push(Station { ..station, letter: i })
+  }
+
+  if not pins.is_empty() { fail PinsInTheWay { pins } }
+  @stations = relettered
+}
+
 spec fn is_pinned_in(stations: [Station], letter: Int) -> Bool {
   any station in stations { station.letter == letter and station.is_pinned }
 }

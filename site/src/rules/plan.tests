@@ -94,3 +94,32 @@ test "a plan that was saved before there were pins opens as it was" {
   expect opened.stations == [Station { letter: 2, at: Point(100, 50), is_pinned: false }]
   expect opened.conditions == winter and not opened.stays_on_parcel
 }
+
+test "relettering starts the loop at the station, and closes the gaps in the letters" {
+  var plan = triangle()
+  _ = plan.add(Point(400, 30))
+  plan.remove(1)
+  expect order(plan) == "ADC"
+  plan.reletter(3)
+  expect order(plan) == "ABC"
+  expect plan.stations.map(it => it.at) == [Point(400, 30), Point(400, 450), Point(100, 50)]
+}
+
+test "relettering from a station that isn't there changes nothing" {
+  var plan = triangle()
+  plan.remove(0)
+  plan.reletter(0)
+  expect order(plan) == "BC"
+}
+
+test "relettering is refused only for the pins whose letters would change" {
+  var plan = triangle()
+  _ = plan.add(Point(400, 30))
+  for letter in [0, 1] { plan.set_pinned(letter, true) }
+  before = copy plan
+  expect plan.reletter(0) fails PinsInTheWay { pins: [Station { letter: 1, .. }] }
+  expect plan == before and order(plan) == "ADBC"
+  plan.set_pinned(1, false)
+  plan.reletter(0)
+  expect order(plan) == "ABCD" and plan.terms().pins == [before.stations[0]]
+}
