@@ -11,7 +11,7 @@ import ./rules/seasons { Seasons }
 import ./rules/sight { Conditions, Range, Season }
 import ./rules/survey { Survey }
 import ./words/notes { notes_on }
-import ./words/refusals { explain }
+import ./words/refusals { explain, unpin_to_reletter }
 import ./words/typed
 
 live saved = storage.slot("plan", first_draft(), on.outside_change: follow_other_tab())
@@ -123,6 +123,15 @@ pub fn remove_station(letter: Letter) {
 
 pub fn set_pinned(letter: Letter, is_pinned: Bool) {
   settle(it => it.set_pinned(letter, is_pinned)) catch refusal { refuse(refusal) }
+}
+
+pub fn reletter(first: Letter) {
+  settle(it => it.reletter(first)) catch refused {
+    toasts.show(unpin_to_reletter(refused.pins))
+    return
+  }
+
+  choose(:station(0))
 }
 
 pub fn clear() {

@@ -73,6 +73,11 @@ pub fn pin(tab: BrowserTab, name: Str) {
   tab.click("Pin {name} as a control point")
 }
 
+pub fn reletter(tab: BrowserTab, name: Str) {
+  tab.press_in("Station {name}", "enter")
+  tab.click("Reletter from {name}")
+}
+
 // The field book's rows for the stations, such as "A | 4,810 | 5,280 | Control point".
 pub fn station_rows(tab: BrowserTab) -> List<Text> {
   tab.texts(css(".stations tbody td")).chunks(4).map(cells => cells.join(" | "))

@@ -1,4 +1,4 @@
-// The chosen station's position, to read or to type, and its pin.
+// The chosen station's position, to read or to type, its pin, and relettering from it.
 import icons { Icon }
 import ../desk
 import ../map/markers { show_station }
@@ -60,6 +60,13 @@ pub view PinButton(station: Station?) {
       <Icon name={icons.pin}/>
       "{button_label("Pin", station)} as a control point"
     }
+  </button>
+}
+
+pub view ReletterButton(station: Station?) {
+  <button disabled={station is none} on.click={if station is some(it) { desk.reletter(it.letter) }}>
+    <Icon name={icons.arrow_down_a_z}/>
+    if station is some(it) { "Reletter from {it.name()}" } else { "Reletter" }
   </button>
 }
 

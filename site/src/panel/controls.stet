@@ -4,7 +4,7 @@ import ../desk
 import ../hand
 import ../map/markers { show_station }
 import ../rules/sight
-import ./chosen { PinButton, PositionForm }
+import ./chosen { PinButton, PositionForm, ReletterButton }
 
 pub view SeasonSwitch() {
   // Changing the season never moves a station, whether it's settled or being dragged.
@@ -52,6 +52,7 @@ pub view StationTools() {
     </div>
     <PositionForm station={desk.chosen_station}/>
     <PinButton station={desk.chosen_station}/>
+    <ReletterButton station={desk.chosen_station}/>
     <div class="buttons">
       <button disabled={not desk.can_undo} on.click={desk.step(:back)}>
         <Icon name={icons.undo_2}/>"Undo"
