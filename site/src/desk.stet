@@ -1,4 +1,5 @@
 // The plan that's being worked on. Every change to it goes through this file.
+import page
 import storage
 import extra/undo
 import widgets/toasts
@@ -126,12 +127,7 @@ pub fn set_pinned(letter: Letter, is_pinned: Bool) {
 }
 
 pub fn reletter(first: Letter) {
-  settle(it => it.reletter(first)) catch refused {
-    toasts.show(unpin_to_reletter(refused.pins))
-    return
-  }
-
-  choose(:station(0))
+  settle(it => it.reletter(first)) catch refused { toasts.show(unpin_to_reletter(refused.pins)) }
 }
 
 pub fn clear() {
@@ -159,8 +155,21 @@ fn settle<R, E>(change: fn(edit Plan) -> R fails E) -> R fails E {
 }
 
 fn save(next: Plan) {
-  @known_stations = next.stations
+  keep_up_with(next)
   @saved.set(next)
+}
+
+// If the chosen station has a new letter, the choice and the focus go with it.
+fn keep_up_with(next: Plan) {
+  if @chosen is :station(was) {
+    now = next.letter_for(was, @known_stations)
+    if now != was {
+      choose(:station(now))
+      if page.exists("#station-{was}:focus") { Window.focus("station-{now}") }
+    }
+  }
+
+  @known_stations = next.stations
 }
 
 // A tab that the browser has frozen doesn't hear other tabs' saves, so `settled` may be behind.
@@ -189,7 +198,7 @@ pub fn step(direction: Direction) {
 // Once another tab has changed the stations, Undo would erase its work.
 fn follow_other_tab() {
   if @settled.stations == @known_stations { return }
-  @known_stations = @settled.stations
+  keep_up_with(@settled)
   put_back()
   @history.clear()
 }

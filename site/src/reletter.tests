@@ -45,6 +45,18 @@ test "the station stays chosen, and relettering is one step to undo" {
   expect stations_on(tab) == from_e and tab.is_disabled("Redo")
 }
 
+test "the choice and the focus stay with their station through Undo and Redo" {
+  tab = open_tab("/")
+  reletter(tab, "E")
+  tab.press_in("Station A", "ctrl+z")
+  expect tab.is_visible("Reletter from E") and tab.value("Northing") == "4,475"
+  expect tab.is_focused("Station E")
+  tab.press("ctrl+shift+z")
+  expect tab.is_visible("Reletter from A") and tab.is_focused("Station A")
+  tab.click("Undo")
+  expect tab.is_visible("Reletter from E") and not tab.is_focused("Station E")
+}
+
 test "an added station gets its place in the alphabet, which outlasts a reload" {
   tab = open_page()
   click_map(tab, 530, 280)

@@ -3,7 +3,7 @@ import json
 import test_tabs { BrowserTab, becomes_true, css, open_tab }
 import ./helpers {
   click_map, draft, drag, open_page, season_switch, start_drag, stations_on, pin, station_rows,
-  type_position,
+  reletter, text_of, type_position,
 }
 import ./rules/geometry { Point }
 import ./rules/plan { Plan }
@@ -17,6 +17,7 @@ type Step =
   | nudge
   | retype
   | pin_station
+  | reletter_stations
   | click_ground
   | add
   | remove
@@ -35,6 +36,7 @@ fn take_step(tab: BrowserTab, step: Step) {
     :nudge => tab.press_in("Station B", "left")
     :retype => type_position(tab, "B", "4,900", "5,500")
     :pin_station => pin(tab, "C")
+    :reletter_stations => reletter(tab, "C")
     :click_ground => click_map(tab, 330, 440)
     :add => tab.click("Add")
     :remove => tab.press_in("Station B", "delete")
@@ -149,4 +151,12 @@ test "when another tab moves a pin, the old suggestions go and the new ones have
   expect stations_on(tab) == ["A 410 330"] + draft[1..] and not tab.is_visible("Use winter plan")
   take_step(tab, :borrow)
   expect stations_on(tab).has("A 410 330") and tab.has_text(css("h1"), "Every corner is seen")
+}
+
+test "when another tab reletters, the same station stays chosen, and Undo is gone" {
+  (tab, other) = (open_tab("/"), open_tab("/"))
+  tab.press_in("Station B", "down")
+  reletter(other, "E")
+  expect stations_on(tab) == stations_on(other) and tab.is_disabled("Undo")
+  expect text_of(tab, ".station.chosen") == "C" and tab.value("Northing") == "4,885"
 }

@@ -123,6 +123,12 @@ pub fn Plan.find(self, letter: Letter) -> Station? {
   @stations.first_where(it => it.letter == letter)
 }
 
+// The letter that one of the earlier stations has now. It's known by its place, unless it has moved.
+pub fn Plan.letter_for(self, letter: Letter, earlier: [Station]) -> Letter {
+  was = earlier.first_where(it => it.letter == letter) else return letter
+  @stations.first_where(it => it.at == was.at)?.letter else letter
+}
+
 // Somewhere near the middle of the map to put a station, for someone who hasn't pointed at a place.
 pub fn Plan.vacant_spot(self) -> Point {
   // It's at least 3 ft from every building and hedge, which are all that block in winter.
