@@ -78,7 +78,11 @@ fn supersede(edit was: Plan, take now: Plan) { was = now }
 
 pub fn choose(choice: Choice) { @chosen = choice }
 
-pub fn pick_up(letter: Letter) { hand.hold(newest_plan().find(letter)) }
+pub fn pick_up(drawn: Letter) {
+  letter = newest_letter(drawn)
+  choose(:station(letter))
+  hand.hold(@settled.find(letter))
+}
 
 // Over another station, the carried one waits at its last good place.
 pub fn carry_to(point: Point) {
@@ -92,7 +96,8 @@ pub fn set_down() { settle(it => it = copy @current) }
 
 pub fn put_back() { hand.hold(none) }
 
-pub fn nudge(letter: Letter, east: Int, south: Int) {
+pub fn nudge(drawn: Letter, east: Int, south: Int) {
+  letter = newest_letter(drawn)
   choose(:station(letter))
   settle(it => {
     station = it.find(letter) else return
@@ -102,7 +107,8 @@ pub fn nudge(letter: Letter, east: Int, south: Int) {
   }
 }
 
-pub fn retype(letter: Letter, northing: Str, easting: Str) {
+pub fn retype(drawn: Letter, northing: Str, easting: Str) {
+  letter = newest_letter(drawn)
   settle(it => typed.retype(edit it, letter, northing, easting))
 }
 
@@ -117,16 +123,19 @@ pub fn add_station(point: Point) -> Letter? {
   letter
 }
 
-pub fn remove_station(letter: Letter) {
+pub fn remove_station(drawn: Letter) {
+  letter = newest_letter(drawn)
   settle(it => it.remove(letter)) catch refusal { return refuse(refusal) }
   choose(:nothing)
 }
 
-pub fn set_pinned(letter: Letter, is_pinned: Bool) {
+pub fn set_pinned(drawn: Letter, is_pinned: Bool) {
+  letter = newest_letter(drawn)
   settle(it => it.set_pinned(letter, is_pinned)) catch refusal { refuse(refusal) }
 }
 
-pub fn reletter(first: Letter) {
+pub fn reletter(drawn: Letter) {
+  first = newest_letter(drawn)
   settle(it => it.reletter(first)) catch refused { toasts.show(unpin_to_reletter(refused.pins)) }
 }
 
@@ -176,6 +185,12 @@ fn keep_up_with(next: Plan) {
 pub fn newest_plan() -> Plan {
   @saved.read_again()
   copy @settled
+}
+
+// If the save that it missed was a relettering, the letter that it has drawn is another station's.
+fn newest_letter(drawn: Letter) -> Letter {
+  shown = copy @settled.stations
+  newest_plan().letter_for(drawn, shown)
 }
 
 pub type Direction = back | forward

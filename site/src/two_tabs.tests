@@ -29,17 +29,18 @@ type Step =
   | set_range
   | tick_parcel
 
-fn take_step(tab: BrowserTab, step: Step) {
+// `name` is the letter that the tab shows for the station at 660, 235.
+fn take_step(tab: BrowserTab, step: Step, name: Str = "B") {
   match step {
     :click_station => click_map(tab, 660, 235)
     :drag_station => drag(tab, (660, 235), (600, 200))
-    :nudge => tab.press_in("Station B", "left")
-    :retype => type_position(tab, "B", "4,900", "5,500")
-    :pin_station => pin(tab, "C")
-    :reletter_stations => reletter(tab, "C")
+    :nudge => tab.press_in("Station {name}", "left")
+    :retype => type_position(tab, name, "4,900", "5,500")
+    :pin_station => pin(tab, name_after(name))
+    :reletter_stations => reletter(tab, name_after(name))
     :click_ground => click_map(tab, 330, 440)
     :add => tab.click("Add")
-    :remove => tab.press_in("Station B", "delete")
+    :remove => tab.press_in("Station {name}", "delete")
     :clear => tab.click("Clear all")
     :borrow => {
       expect becomes_true(10s, () => tab.is_visible("Use winter plan"))
@@ -52,6 +53,8 @@ fn take_step(tab: BrowserTab, step: Step) {
     :tick_parcel => tab.click("Stay on the parcel")
   }
 }
+
+fn name_after(name: Str) -> Text { "{Char(name[0] + 1)}" }
 
 // This tab has one step to undo, and one to redo.
 fn tab_in_use(browser: Str) -> BrowserTab {
@@ -159,4 +162,22 @@ test "when another tab reletters, the same station stays chosen, and Undo is gon
   reletter(other, "E")
   expect stations_on(tab) == stations_on(other) and tab.is_disabled("Undo")
   expect text_of(tab, ".station.chosen") == "C" and tab.value("Northing") == "4,885"
+}
+
+test "a tab that missed another's relettering still acts on the station that it shows" {
+  set_time_limit(300s)
+  (awake, frozen) = (tab_in_use("awake"), tab_in_use("frozen"))
+  var theirs = json.decode<Plan>(awake.stored(:local, "plan") else panic("the tab has saved"))
+  theirs.reletter(4)
+  for tab in [awake, frozen] { tab.press_in("Station B", "enter") }
+  awake.store(:local, "plan", json.encode(theirs))
+  frozen.store(:local, "plan", json.encode(theirs), is_heard: false)
+  step = each(
+    Step.drag_station, Step.nudge, Step.retype, Step.pin_station, Step.remove,
+    Step.reletter_stations, Step.flip_season,
+  )
+  take_step(awake, step, name: "C")
+  take_step(frozen, step, name: "B")
+  expect frozen.stored(:local, "plan") == awake.stored(:local, "plan")
+  expect text_of(frozen, ".station.chosen") == text_of(awake, ".station.chosen")
 }

@@ -31,7 +31,6 @@ pub fn press_station(station: Station, event: PointerEvent) {
   at = point_under(event)
   @grip = Grip { pointer: event.id, east: station.at.x - at.x, south: station.at.y - at.y }
   desk.pick_up(station.letter)
-  desk.choose(:station(station.letter))
   @pin_pressed_at = if desk.carried?.is_pinned == true {
     (event.client_x, event.client_y)
   } else {
