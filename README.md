@@ -65,9 +65,10 @@ Decided here:
 - A station can stand among trees, where summer blinds it. It can't stand on a building, a hedge or the pond, or within 25 ft of another. There can be 26, from A to Z.
 - One shot is drawn to each corner: the shortest clear one, or else the nearest station's. A line that's both blocked and too long is shown as blocked.
 - Distances are shown rounded up to the foot.
-- A typed comma has to be in its place, so "48,00" is refused, and so is "4800.0". What was refused stays in the field with the reason, until the station moves or another is chosen. A zoomed map pans to a typed position.
+- A typed comma has to be in its place, so "48,00" is refused, and so is "4800.0". What was refused stays in the field with the reason, until the station moves, another is chosen or the plan's letters change. A zoomed map pans to a typed position.
 - Add's 3 ft binds only the button. A click, a drag or a typed position can put a station closer.
 - If relettering would change a pinned station's letter, nothing changes, and the page names each such station. If every pin would keep its letter, it goes ahead.
+- The same station stays chosen when Undo, Redo or another tab changes its letter.
 - A press on a pinned station is a click until it has moved 6 pixels.
 - Undo brings back stations and their pins, and leaves the season and the range alone. Borrowing a plan switches to its season.
 - A marker is wholly in view when its focus ring is. The map never pans past its own edge, so a station right beside that edge can still have its ring cut. A click or a tap doesn't pan the map.

@@ -9,6 +9,7 @@ pub view PositionForm(station: Station?) {
   var northing = ""
   var easting = ""
   var reason = ""
+  live letters = desk.current.stations.map(it => it.letter)
 
   fn show_position() {
     position = desk.chosen_station.map(it => position_of(it.at))
@@ -21,6 +22,13 @@ pub view PositionForm(station: Station?) {
     restart on station
 
     show_position()
+  }
+
+  // The reason may name another station, by a letter that it no longer has.
+  task follow_letters {
+    restart on @letters
+
+    if @reason != "" { show_position() }
   }
 
   fn move() {
