@@ -123,7 +123,8 @@ pub fn Plan.find(self, letter: Letter) -> Station? {
   @stations.first_where(it => it.letter == letter)
 }
 
-// The letter that one of the earlier stations has now. It's known by its place, unless it has moved.
+// The letter that one of the earlier stations has now. It's known by its place, unless it has
+// moved.
 pub fn Plan.letter_for(self, letter: Letter, earlier: [Station]) -> Letter {
   was = earlier.first_where(it => it.letter == letter) else return letter
   @stations.first_where(it => it.at == was.at)?.letter else letter
@@ -257,15 +258,69 @@ pub data PinsInTheWay { pins: List<Station> }
 
 // Starts the loop at this station, and letters it A, B, C from there.
 pub fn Plan.reletter(edit self, first: Letter) {
+  spec before = old @stations
+  claim keeps_pins(before, @stations)
+  claim if fails or is_free(first, before) { identical(self, old self) }
+  claim @conditions == old @conditions and @stays_on_parcel == old @stays_on_parcel
+
+  // It's refused exactly when a pinned station would get another letter.
+  claim fails == any start, chosen in before {
+    chosen.letter == first and any i, station in before {
+      station.is_pinned and station.letter != steps_round(before.size, start, i)
+    }
+  }
+
+  // A station's place in the list, and its letter, are how far round it is from the first.
+  claim every start, chosen in before {
+    if succeeds and chosen.letter == first {
+      every i, station in before {
+        steps = steps_round(before.size, start, i)
+        @stations[steps].letter == steps
+          and @stations[steps].at == station.at
+          and @stations[steps].is_pinned == station.is_pinned
+      }
+    }
+  }
+
+  // No station is moved, added or removed, and each keeps its two neighbors.
+  claim is_same_loop(before, @stations)
+
   start = @stations.find_where(it => it.letter == first) else return
+  walk = @stations[start..] + @stations[..start]
+  prove every i, station in before { walk[steps_round(before.size, start, i)] == station }
+
   var relettered = List<Station>(), pins = List<Station>()
-  for i, station in @stations[start..] + @stations[..start] {
+  for i, station in walk {
+    invariant pins.is_empty() == every j in 0..i { not walk[j].is_pinned or walk[j].letter == j }
+
     if station.is_pinned and station.letter != i { pins.push(station) }
     relettered.push(Station { ..station, letter: i })
   }
 
   if not pins.is_empty() { fail PinsInTheWay { pins } }
   @stations = relettered
+}
+
+// How many legs a crew walks from one position in the loop to another.
+spec fn steps_round(size: Int, from: Int, to: Int) -> Int {
+  if to >= from { to - from } else { to - from + size }
+}
+
+// Both loops have the same places, and each place is followed by the same one.
+pub spec fn is_same_loop(a: [Station], b: [Station]) -> Bool {
+  a.size == b.size and has_legs_of(a, b) and has_legs_of(b, a)
+}
+
+spec fn has_legs_of(a: [Station], b: [Station]) -> Bool {
+  every i in 0..b.size {
+    any j in 0..a.size {
+      a[j].at == b[i].at and place_after(a, j) == place_after(b, i)
+    }
+  }
+}
+
+spec fn place_after(stations: [Station], position: Int) -> Point {
+  stations[if position + 1 == stations.size { 0 } else { position + 1 }].at
 }
 
 spec fn is_pinned_in(stations: [Station], letter: Int) -> Bool {

@@ -1,7 +1,7 @@
 // What a plan achieves: which corners are covered, and whether the loop closes.
 import ./farm { Corner }
 import ./geometry { Line, Point }
-import ./plan { Station }
+import ./plan { Station, is_same_loop }
 import ./sight { Conditions, Season, Sight, can_see, is_true_sight }
 
 // What a station finds when it aims at something.
@@ -199,6 +199,14 @@ pub proof fn clear_legs_close(survey: Survey) {
 pub proof fn pins_change_no_finding(a: Survey, b: Survey) {
   require a.conditions == b.conditions and a.stations.size == b.stations.size
   require every i, station in a.stations { station.at == b.stations[i].at }
+
+  claim a.is_closed == b.is_closed
+  claim every i, coverage in a.corners { coverage.is_covered() == b.corners[i].is_covered() }
+}
+
+// Relettering keeps the loop and the conditions, so it covers the same corners and closes alike.
+pub proof fn relettering_changes_no_finding(a: Survey, b: Survey) {
+  require a.conditions == b.conditions and is_same_loop(a.stations, b.stations)
 
   claim a.is_closed == b.is_closed
   claim every i, coverage in a.corners { coverage.is_covered() == b.corners[i].is_covered() }
