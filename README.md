@@ -69,6 +69,7 @@ Decided here:
 - Add's 3 ft binds only the button. A click, a drag or a typed position can put a station closer.
 - If relettering would change a pinned station's letter, nothing changes, and the page names each such station. If every pin would keep its letter, it goes ahead.
 - The same station stays chosen when Undo, Redo or another tab changes its letter.
+- If she has sorted the field book's legs by a column, they stay sorted that way after a relettering.
 - A press on a pinned station is a click until it has moved 6 pixels.
 - Undo brings back stations and their pins, and leaves the season and the range alone. Borrowing a plan switches to its season.
 - A marker is wholly in view when its focus ring is. The map never pans past its own edge, so a station right beside that edge can still have its ring cut. A click or a tap doesn't pan the map.
@@ -99,7 +100,8 @@ The claims are about calls that return, and don't say that the code never panics
 | **The headline** (words/summary). It begins "Every corner is seen", and the line under it "The loop is closed", exactly when that's so. | The rest of their words are tested, including the corners' numbers. |
 | **Stations** (plan, farm). A plan's stations have different letters, are at least 25 ft apart, and are on open ground. That's all the ground at least 20 ft inside the map and off the buildings, the hedges and the pond. | That a dragged station slides to open ground *nearby* is tested. |
 | **Changes** (plan). Adding succeeds exactly on open, uncrowded ground while a letter is free, and the station joins where it adds the least walking. An unpinned station's move to such ground succeeds. Adding, moving and removing keep the season, the range, and the other stations' places and order. A change that's refused changes nothing. | Walking is counted in the feet that the page shows, whose rounding is tested. So are the choice of letter, and that the pointer, the keys and the buttons call these rules. |
-| **Pins** (plan, survey). A plan has at most five, and pinning is refused exactly when it would make a sixth. Adding, moving, retyping, removing, clearing and borrowing each keep every pinned station in its place, with its letter and its pin. Clearing keeps nothing else. Pinning changes only that station's pin. Two plans with the same places, season and range cover the same corners and close alike, whatever their pins and checkbox. | That Undo, Redo, a drag and another tab leave a pin alone is tested. So is that the other changes leave the checkbox alone. |
+| **Pins** (plan, survey). A plan has at most five, and pinning is refused exactly when it would make a sixth. Adding, moving, retyping, removing, relettering, clearing and borrowing each keep every pinned station in its place, with its letter and its pin. Clearing keeps nothing else. Pinning changes only that station's pin. Two plans with the same places, season and range cover the same corners and close alike, whatever their pins and checkbox. | That Undo, Redo, a drag and another tab leave a pin alone is tested. So is that the other changes leave the checkbox alone. |
+| **Relettering** (plan, survey). The given station comes first, as A, and the rest follow in the loop's direction, with no gaps in their letters. Rule 7 holds, and the season, the range and the checkbox don't change. It's refused exactly when a pinned station would get another letter, and then nothing changes. Two plans with the same loop, season and range cover the same corners and close alike, which gives rule 8. | That the button passes the chosen station, and that the page shows the new letters, are tested. So is naming the pins in a refusal. |
 | **Typing** (words/typed). If a typed position is accepted, the station is exactly at the numbers that were read. If it's refused, nothing changes. | Reading the numbers, accepting a good position and wording the reason are tested. |
 
 ## What's checked on every call
@@ -121,6 +123,7 @@ The page checks these as it runs, and it's proved to offer nothing that fails th
 - That a tab builds on another's save even if it missed it, and that another tab ends a drag or Undo only by changing the stations.
 - That the search finds a plan at every stop of the slider, on the parcel or not, and for a sample of pins. With no pins and the checkbox off, all 162 plans are the ones from before there were pins.
 - The added stations' letters, what's said when there's no plan, and that the search starts over when it should.
+- That the same station stays chosen when its letter changes, and that a tab which missed a relettering acts on the station that it shows.
 - That a plan from before there were pins still opens.
 - That the place names are drawn over the lines.
 - The lit ground, in both seasons. It's drawn from 720 rays, and is tested to be right to within 10 ft of a shadow's edge, north to south and east to west.
