@@ -86,32 +86,36 @@ Decided here:
 
 ## What's proved
 
-The claims are about calls that return, and don't say that the code never panics. None says what a view draws. The files named here are in site/src or its rules/ folder.
+The proofs are about the rules behind the page, whose files are named in brackets. They share three gaps:
 
-| What's proved | Where the proof stops |
+- That the pointer, the keys and the buttons apply a rule to the right station and the current plan is only tested. With two tabs open, they can pick the wrong station: see REVIEWS.md.
+- What the page draws and writes from a rule's answer is only tested. That includes names, letters, commas and rounding to the foot.
+- No proof says that the code never panics.
+
+| What's proved | What else is only tested |
 |-|-|
-| **Lines** (sight, shape). A line is called clear exactly when it's within the range and no point of it touches a footprint that blocks in that season. The arithmetic is exact. A blocked line's strike is the first such point. A clear line is clear from its other end, and one that's clear in summer is clear in winter, and at any longer range. | A footprint is the ground inside all of its edges. That the farm's are convex, so that this is their whole outline, is tested. |
-| **Corners** (survey). Rule 1 holds of every plan, and the list of unseen corners has those and no others. A corner's shot runs to it from a station of the plan, and is the shortest clear one, or else the shortest of all. | Drawing the shot, and rounding its strike and its length to the foot, are tested. |
-| **The loop** (survey). It's called closed exactly when it has three stations or more and each sees both neighbors. Each leg runs from a station to the next. Every leg and shot says truly whether it's clear, too long or blocked, and by what. | Drawing the legs, the field book's rows, and the insets' "loop closed" are tested. |
-| **Clearance** (clearance). If a line is said to leave room, every point of it is at least 3 ft from every point of each outline that blocks in that season. | That every line with 3 ft to spare is accepted, even exactly 3 ft, is tested. |
-| **Positions** (words/entries). The field book has an entry for each station that it's given, in order, and for each corner. Measuring an entry's northing and easting off from corner 1 leads exactly to that point. A station is marked off the parcel exactly when it's outside an edge of it, and as a control point exactly when it's pinned. | Showing the entries, with their commas, is tested. So is that the parcel is convex. |
-| **The season** (plan, app, panel/). Setting the season, the range or "Stay on the parcel" moves no station. The handlers of those three controls save only plans with the same stations, and leave a dragged station alone. | This rests on Stet's experimental model of a page, and trusts the few lines of `desk.revise` and `desk.supersede` to save the plan that was compared. It doesn't cover what a tab does when another saves. That's tested, and so is that each control sets the value that it shows. |
-| **A delay** (seasons, survey, words/summary). The two seasons' surveys have the plan's stations and range. The verdict is "Yes" exactly when the plan works in both, and "No" exactly when it works only in winter. The corners and legs that summer takes are exactly those that could be shot before and can't now. | Naming those corners and legs in words is tested. |
-| **The headline** (words/summary). It begins "Every corner is seen", and the line under it "The loop is closed", exactly when that's so. | The rest of their words are tested, including the corners' numbers. |
-| **Stations** (plan, farm). A plan's stations have different letters, are at least 25 ft apart, and are on open ground. That's all the ground at least 20 ft inside the map and off the buildings, the hedges and the pond. | That a dragged station slides to open ground *nearby* is tested. |
-| **Changes** (plan). Adding succeeds exactly on open, uncrowded ground while a letter is free, and the station joins where it adds the least walking. An unpinned station's move to such ground succeeds. Adding, moving and removing keep the season, the range, and the other stations' places and order. A change that's refused changes nothing. | Walking is counted in the feet that the page shows, whose rounding is tested. So are the choice of letter, and that the pointer, the keys and the buttons call these rules. |
-| **Pins** (plan, survey). A plan has at most five, and pinning is refused exactly when it would make a sixth. Adding, moving, retyping, removing, relettering, clearing and borrowing each keep every pinned station in its place, with its letter and its pin. Clearing keeps nothing else. Pinning changes only that station's pin. Two plans with the same places, season and range cover the same corners and close alike, whatever their pins and checkbox. | That Undo, Redo, a drag and another tab leave a pin alone is tested. So is that the other changes leave the checkbox alone. |
-| **Relettering** (plan, survey). The given station comes first, as A, and the rest follow in the loop's direction, with no gaps in their letters. Rule 7 holds, and the season, the range and the checkbox don't change. It's refused exactly when a pinned station would get another letter, and then nothing changes. Two plans with the same loop, season and range cover the same corners and close alike, which gives rule 8. | That the button passes the chosen station, and that the page shows the new letters, are tested. So is naming the pins in a refusal. |
-| **Typing** (words/typed). If a typed position is accepted, the station is exactly at the numbers that were read. If it's refused, nothing changes. | Reading the numbers, accepting a good position and wording the reason are tested. |
+| **Lines** (sight, shape). A line is called clear exactly when it's within the range and touches nothing that blocks in that season. A blocked line's strike is the first point that touches. A clear line is clear from its other end, and one that's clear in summer is clear in winter, and at any longer range. | That each obstacle is convex. One with a dent would block less than its outline. |
+| **Corners** (survey). A corner is covered exactly when some station has a clear line to it, and the list of unseen corners has all the others. A corner's shot is the shortest clear one from a station, or else the shortest of all. | |
+| **The loop** (survey). It's called closed exactly when it has three stations or more and each sees both neighbors. Each leg runs from a station to the next. Every leg and shot says truly whether it's clear, too long or blocked, and by what. | |
+| **Clearance** (clearance). A line that's said to have 3 ft to spare is at least that far from the outline of everything that blocks in that season. | That every line with 3 ft to spare is accepted, even exactly 3 ft. |
+| **Positions** (words/entries). The field book has an entry for each station, in order, and for each corner. Its northing and easting, measured from corner 1, lead exactly to that point. A station is marked off the parcel exactly when it's outside the boundary, and as a control point exactly when it's pinned. | That the parcel is convex, as the proof takes it to be. |
+| **The season** (plan, app, panel/). Changing the season, the range or "Stay on the parcel" moves no station, even one that's being dragged. This proof also covers the three controls, by Stet's experimental model of a page. | That each control sets the value that it shows, the few lines of desk.stet that save it, and what other tabs then do. |
+| **A delay** (seasons, survey, words/summary). Both seasons are judged with the same stations and range. The verdict is "Yes" exactly when the plan works in both, and "No" exactly when it works only in winter. Summer takes just the corners and legs that can be shot in winter and not in summer. | |
+| **The headline** (words/summary). It begins "Every corner is seen", and the line under it "The loop is closed", exactly when that's so. | The rest of their words, including the unseen corners' numbers. |
+| **Stations** (plan, farm). A plan's stations have different letters, are at least 25 ft apart, and are on open ground. That's all the ground at least 20 ft inside the map and off the buildings, the hedges and the pond. | That a dragged station slides to open ground *nearby*. |
+| **Changes** (plan). A station can be added exactly where there's open ground 25 ft from the others, while a letter is free. It joins the loop where it adds the least walking. An unpinned station can be moved to any such place. Adding, moving and removing keep the season, the range, and the other stations' places and order. A change that's refused changes nothing. | Measuring the walk, and which letter a new station gets. |
+| **Pins** (plan, survey). A plan has at most five, and pinning is refused exactly when it would make a sixth. Adding, moving, retyping, removing, relettering, clearing and borrowing each keep every pinned station in its place, with its letter and its pin. Clearing keeps no other station. Pinning moves no station. Pins and "Stay on the parcel" never change which corners are covered, or whether the loop is closed. | That Undo, Redo, a drag and another tab don't move a pinned station. |
+| **Relettering** (plan, survey). The station that it starts from comes first, as A, and the rest follow in the loop's direction, with no gaps in their letters. No station is moved, added or removed, and each keeps its neighbors. The settings, the covered corners and whether the loop is closed all stay the same. It's refused exactly when a pinned station would get another letter, and then nothing changes. | Which pins a refusal names. |
+| **Typing** (words/typed). An accepted position never leaves the station anywhere but at the numbers that were read. A refused one changes nothing. | Reading the numbers, accepting a good position, and giving the right reason. That the station stays in the plan, and the unpinned others stay put. |
 
 ## What's checked on every call
 
-The page checks these as it runs, and it's proved to offer nothing that fails the check:
+The page tests these answers as it runs, and it's proved that one which fails is never given. The three gaps above apply here too.
 
-- A suggested plan sees every corner and closes, in its season and at the range that's set, with 3 ft to spare on each leg and each corner's shot. It has the chief's pins and no others, and if "Stay on the parcel" is ticked, its other stations are on the parcel.
+- A suggested plan sees every corner and closes, in its season and at the range that it was asked for, with 3 ft to spare on each leg and each corner's shot. It has the chief's pins and no others, and if "Stay on the parcel" is ticked, its other stations are on the parcel.
 - It has no angle under 20°, and no added station on the road. Measuring the angles and finding the paving are only tested. Each errs on the safe side, by 0.002° and a tenth of an inch at most.
-- All of that is checked again as a plan is borrowed, against the pins, the range and the checkbox of the plan that it replaces.
-- The plan works without a station that a note says can go. That station isn't pinned, and one is named whenever an unpinned one can go.
+- All of that is checked again as a plan is borrowed, against the pins, the range and the checkbox as they are then. That a plan which fits is accepted is only tested.
+- If a note says that a station can go, the plan works without it in the season that's shown, though perhaps not in the other. That station isn't pinned, and one is named whenever an unpinned one can go.
 - The place that Add picks is at least 3 ft from every building and hedge.
 
 ## What's only tested
@@ -123,7 +127,8 @@ The page checks these as it runs, and it's proved to offer nothing that fails th
 - That a tab builds on another's save even if it missed it, and that another tab ends a drag or Undo only by changing the stations.
 - That the search finds a plan at every stop of the slider, on the parcel or not, and for a sample of pins. With no pins and the checkbox off, all 162 plans are the ones from before there were pins.
 - The added stations' letters, what's said when there's no plan, and that the search starts over when it should.
-- That the same station stays chosen when its letter changes, and that a tab which missed a relettering acts on the station that it shows.
+- That the same station stays chosen when its letter changes, and that a tab which missed only a relettering acts on the station that it shows. The tests miss two cases that go wrong, which are in REVIEWS.md.
+- That Undo, Redo and Clear all leave "Stay on the parcel" alone. Nothing checks that adding or removing a station does.
 - That a plan from before there were pins still opens.
 - That the place names are drawn over the lines.
 - The lit ground, in both seasons. It's drawn from 720 rays, and is tested to be right to within 10 ft of a shadow's edge, north to south and east to west.
