@@ -38,3 +38,41 @@ All of this was in Chromium, on the built site. The answers were worked out by a
 - Typed positions with a sign, a leading zero, wide digits or 400 digits, and at the map's edges. Stations on top of corners.
 - Reletter and Remove pressed twice, Ctrl+Z after each kind of change, a drag off the window or on a zoomed map, full storage, and moving the slider during a search.
 - Pictures of a wide screen, a phone, and the print styles with 26 stations.
+
+## 2027-01-08, a second look, of commit 5582870
+
+Two more bugs, both in a single tab. The code hasn't changed since the review above, so its two are still open. Places and the starting plan are as above. Both bugs were seen in Chromium, on the built site. Touch and phones were emulated, and I had no real device.
+
+### Bugs
+
+**3. After a finger drags a station, Delete and the arrow keys act on another one.** It takes a touch screen with a keyboard, such as a laptop or a tablet.
+
+- Input: Tap Add, which puts F at (4,680; 5,270). With a finger, drag C to (4,735; 5,700). Press Delete.
+- Right answer: C is removed, or else nothing is. The page rings C alone, lights its ground and offers "Remove C", and says "Drag a station, or nudge it with the arrow keys". The same steps with a mouse remove C.
+- What it did: It removed F, which nothing on the screen marked, and saved that without a word. The up arrow, in place of Delete, moves F to (4,690; 5,270), and C stays put. Undo brings F back, if she notices before a reload.
+- Add isn't needed. Tap C, drag A with a finger and press Delete, and C goes.
+
+**4. Unpinning throws away a refused position.** This one is small.
+
+- Input: Choose A, and pin it. Type 4800 and 5300, and press "Move A". The page says "That station is pinned. Unpin it first." Press "Unpin A", and then "Move A".
+- Right answer: A moves to (4,800; 5,300). README.md says that what was refused stays in the field "until the station moves, another is chosen or the plan's letters change", and none of those happened.
+- What it did: Unpin put the fields back to 4,810 and 5,280, so Move did nothing and said nothing. Pin does the same to a refused "48,00". The review above has a like case for text that was never submitted, which no rule covers.
+
+### For the owner to decide
+
+- **A click that slips moves an unpinned station.** In a 1,440-pixel window, click A while the mouse slips 2 pixels right and 1 down. A goes from (4,810; 5,280) to (4,809; 5,282), and is saved there. On a phone, a tap that slips 4 pixels moves it 13 ft. So choosing a station, to pin it or reletter from it, can spoil a typed position. Only a pinned station is allowed 6 pixels.
+- **A pinch that starts near a station drags it.** On a phone, put the first finger down 50 ft from A, at (4,840; 5,320), and spread two fingers. The map doesn't zoom, and A moves 131 ft west.
+- **On a phone, Add can scroll the map under her finger.** At 390 by 660 pixels, scroll Add to the middle of the screen, and tap there twice. The first tap adds F and jumps to the top of the page. The second lands on the map, and adds G at (4,634; 5,064).
+- **A phone on its side can be filled by the map,** and a swipe on the map doesn't scroll the page. At 844 by 390 pixels, that leaves a 21-pixel margin at each side by which to reach the controls.
+- **Clicking the word "Winter" in winter gives summer.** It's one switch, though it looks like two buttons. In high-contrast mode its two halves look the same, so it doesn't show which is on.
+- **A landscape printout wastes sheets.** On Letter paper the first plan takes five. The first has only the headline, and the last is blank. Nothing is cut off.
+- **The bright ground is wrong at its very edge,** as README.md allows. Click corner 1, and (4,760; 5,140) is lit, though the yew hedge hides it. About 1 lit point in 300 can't see its corner.
+
+### What I tried, and found right
+
+- 900 plans of 1 to 26 stations, in both seasons and at 200 to 1,000 ft, with some stations on corners or against walls. A separate program agreed with every note's words, the count of notes left off, the bearings, the delay's verdict and the insets' tallies. No note overflowed its box or covered a strike.
+- 500 searches with one to five pins, many of them on a corner or by the road, run in a test that isn't committed. All 916 plans had their pins, saw every corner and closed, and no added station was on the paving as it's drawn. Winter never needed more setups than summer.
+- Stepping the slider 15 to 20 times with five pins, after which the answer came within a second. The search with the site's server stopped. Storage that's blocked, which the page reports.
+- Printouts as PDFs: the first plan on A4, 26 stations from a zoomed map on Letter, and both in landscape.
+- Chromium's accessibility tree after a relettering, sorting by each sortable column, Ctrl+Z with a capital or a Cyrillic key, dark mode, double clicks, and an arrow key held on a pin.
+- Dragging on a scrolled page, and the longest headlines at 14 widths from 320 to 1,920 pixels. Neither shifts the map.
