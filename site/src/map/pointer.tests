@@ -1,5 +1,7 @@
-import test_tabs { css, wait }
-import ../helpers { click_map, draft, open_page, stations_on }
+import test_tabs { BrowserTab, css, wait }
+import ../helpers {
+  click_map, draft, open_page, point, start_drag, station_rows, stations_on, text_of,
+}
 
 with test_tabs
 
@@ -41,4 +43,44 @@ test "the arrow keys nudge a station that a click has just added" {
   click_map(tab, 330, 440)
   tab.press("left")
   expect stations_on(tab) == draft + ["F 320 440"]
+}
+
+// Presses a station, and goes to each of these offsets in pixels before letting go.
+fn press_and_slip(tab: BrowserTab, name: Str, offsets: [(Int, Int)], by_finger: Bool) {
+  frame = css(".frame")
+  (origin, ring) =
+    (tab.bounding_box(frame), tab.bounding_box(css("#station-{name[0] - 'A'} .ring")))
+
+  // The press is on a whole pixel of the window, so that the offsets are exact.
+  x = (ring.x + ring.width / 2.0).round() - origin.x
+  y = (ring.y + ring.height / 2.0).round() - origin.y
+  if by_finger {
+    tab.finger_down(frame, x, y)
+    for (right, down) in offsets { tab.finger_move(frame, x + F64(right), y + F64(down)) }
+    tab.finger_up()
+  } else {
+    tab.point_at(frame, x, y)
+    tab.pointer_down()
+    for (right, down) in offsets { tab.point_at(frame, x + F64(right), y + F64(down)) }
+    tab.pointer_up()
+  }
+}
+
+test "a click or a tap that slips chooses the station, and moves nothing" {
+  tab = open_page()
+  (width, offset, by_finger) = each((1440, (2, 1), false), (390, (4, 0), true))
+  tab.resize(width, 1000)
+  press_and_slip(tab, "A", [offset], by_finger)
+  expect text_of(tab, ".chosen") == "A" and station_rows(tab)[0] == "A | 4,810 | 5,280 | "
+  expect tab.is_disabled("Undo")
+}
+
+test "a drag that comes back near where it began is still a drag" {
+  tab = open_page()
+  start_drag(tab, (410, 320), (440, 320))
+  point(tab, 413, 320)
+  tab.pointer_up()
+  expect station_rows(tab)[0] == "A | 4,810 | 5,283 | "
+  tab.click("Undo")
+  expect stations_on(tab) == draft and tab.is_disabled("Undo")
 }
