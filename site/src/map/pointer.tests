@@ -1,6 +1,7 @@
+import random
 import test_tabs { BrowserTab, css, wait }
 import ../helpers {
-  click_map, draft, open_page, point, start_drag, station_rows, stations_on, text_of,
+  click_map, draft, open_page, pin, point, start_drag, station_rows, stations_on, text_of,
 }
 
 with test_tabs
@@ -83,4 +84,37 @@ test "a drag that comes back near where it began is still a drag" {
   expect station_rows(tab)[0] == "A | 4,810 | 5,283 | "
   tab.click("Undo")
   expect stations_on(tab) == draft and tab.is_disabled("Undo")
+}
+
+test "a press is a click, whatever path it takes, until it's more than 6 pixels from where it began" {
+  set_time_limit(300s)
+  tab = open_page()
+  (width, is_zoomed) = each((390, false), (1440, false), (1440, true))
+  (by_finger, is_pinned) = (each(false, true), each(false, true))
+  tab.resize(width, 1000)
+  if is_pinned { pin(tab, "A") }
+  if is_zoomed { tab.click("Zoom in") }
+  tab.press("escape")
+  wait(1s)
+
+  var chance = random.new(width + Int(is_zoomed) + 2 * Int(by_finger) + 4 * Int(is_pinned))
+  var paths: List<List<(Int, Int)>> = [[(6, 0), (0, -6), (-5, 3)], [(6, 1)], [(-4, -5), (2, 2)]]
+  for _ in 0..5 {
+    paths.push(List.filled_by(3, _ => (chance.between(-6, 6), chance.between(-6, 6))))
+  }
+
+  for path in paths {
+    // A drag that ended just where it began would look like a click.
+    if path.last() == (0, 0) { continue }
+    is_drag = path.any(((right, down)) => right * right + down * down > 36)
+    press_and_slip(tab, "A", path, by_finger)
+    expect text_of(tab, ".chosen") == "A"
+    expect (stations_on(tab) != draft) == (is_drag and not is_pinned)
+    expect tab.count(css(".toast")) == Int(is_drag and is_pinned)
+    if is_drag and not is_pinned { tab.press("ctrl+z") }
+    expect stations_on(tab) == draft and tab.is_disabled("Undo") == not is_pinned
+    tab.press("escape")
+    if is_drag and is_pinned { tab.click(css(".toast button")) }
+    wait(1s)
+  }
 }
