@@ -15,8 +15,8 @@ const slip = 6.0
 
 var grip: Grip? = none
 
-// Where on the screen a pinned station was pressed, until the pointer tries to drag it.
-var pin_pressed_at: (F64, F64)? = none
+// Where on the screen the station was pressed, until the press turns into a drag.
+var click_at: (F64, F64)? = none
 
 var finger_on_corner: Int? = none
 var ground_presses = gestures.Pointers.new()
@@ -30,12 +30,8 @@ pub fn press_station(station: Station, event: PointerEvent) {
 
   at = point_under(event)
   @grip = Grip { pointer: event.id, east: station.at.x - at.x, south: station.at.y - at.y }
+  @click_at = (event.client_x, event.client_y)
   desk.pick_up(station.letter)
-  @pin_pressed_at = if desk.carried?.is_pinned == true {
-    (event.client_x, event.client_y)
-  } else {
-    none
-  }
 }
 
 pub fn press_corner(event: PointerEvent) {
@@ -59,12 +55,14 @@ pub fn press_ground(event: PointerEvent) {
 pub fn move(event: PointerEvent) {
   _ = @ground_presses.move(event)
   if @grip is some(grip) and grip.pointer == event.id {
+    if @click_at is some((x, y)) {
+      if (event.client_x - x).hypot(event.client_y - y) <= slip { return }
+      @click_at = none
+      if desk.carried?.is_pinned == true { desk.refuse(:pinned) }
+    }
+
     at = point_under(event)
     desk.carry_to(Point.nearest(F64(at.x + grip.east), F64(at.y + grip.south)))
-    if @pin_pressed_at is some((x, y)) and (event.client_x - x).hypot(event.client_y - y) > slip {
-      @pin_pressed_at = none
-      desk.refuse(:pinned)
-    }
   }
 }
 
