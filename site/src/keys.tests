@@ -1,6 +1,7 @@
 // Which station Delete and the arrow keys act on.
-import test_tabs { BrowserTab, css }
-import ./helpers { draft, open_page, stations_on }
+import random
+import test_tabs { BrowserTab, css, wait }
+import ./helpers { click_map, draft, drag, open_page, place_of, point, stations_on }
 
 with test_tabs
 
@@ -18,4 +19,84 @@ test "after a finger drags a station, the keys act on that one" {
   expect stations_on(tab) == draft[..2] + ["C 830 385"] + draft[3..] + ["F 400 450"]
   tab.press("delete")
   expect stations_on(tab) == draft[..2] + draft[3..] + ["F 400 450"]
+}
+
+type Step =
+  | click_station
+  | tap_station
+  | drag_by_mouse
+  | drag_by_finger
+  | right_click
+  | tab_back
+  | escape
+  | tap_add
+  | tap_corner
+  | nudge
+  | delete
+
+// The places of the stations that match, such as "410 320".
+fn places_of(tab: BrowserTab, selector: Str) -> List<Text> {
+  tab.texts(css(".station{selector}")).map(name => place_of(tab, "#station-{name[0] - 'A'}"))
+}
+
+fn coordinates(place: Str) -> (Int, Int) {
+  [x, y] = place.split(' ').list().filter_map(it => it.to_int()) else panic("it's not a place")
+  (x, y)
+}
+
+// `at` is the place of the station to press, if the step presses one.
+fn take_step(tab: BrowserTab, step: Step, at: (Int, Int)) {
+  match step {
+    :click_station => click_map(tab, at.0, at.1)
+    :tap_station => {
+      tab.finger_down(css("#map"), F64(at.0), F64(at.1))
+      tab.finger_up()
+    }
+    :drag_by_mouse => drag(tab, at, (at.0 - 20, at.1))
+    :drag_by_finger => finger_drag(tab, at, (at.0 + 30, at.1))
+    :right_click => {
+      point(tab, at.0, at.1)
+      tab.right_click(css("#map"))
+    }
+    :tab_back => tab.press("shift+tab")
+    :escape => tab.press("escape")
+    :tap_add => tab.tap("Add")
+    :tap_corner => tab.tap("Corner 1")
+    :nudge => tab.press("up")
+    :delete => tab.press("delete")
+  }
+}
+
+test "whatever came before, the keys are on the station that was pressed, or on one that's marked" {
+  set_time_limit(300s)
+  tab = open_page()
+  var chance = random.new(each(0..6)), steps = Step.all.map(it => it) + Step.all.map(it => it)
+  chance.shuffle(edit steps)
+  for step in steps {
+    (before, marked) = (places_of(tab, ""), places_of(tab, ":is(.chosen, :focus-visible)"))
+    take_step(tab, step, coordinates(chance.choice(before) else panic("only two are removed")))
+    match step {
+      :click_station | :tap_station | :drag_by_mouse | :drag_by_finger => {
+        expect tab.count(css(".station.chosen:focus")) == 1
+      }
+      :nudge | :delete => {
+        after = places_of(tab, "")
+        expect before.all(place => after.has(place) or marked.has(place))
+      }
+      else => {}
+    }
+
+    expect tab.count(css(".station:focus:not(.chosen, :focus-visible)")) == 0
+  }
+}
+
+test "a press on a station at the window's edge doesn't scroll the page" {
+  tab = open_page()
+  box = tab.bounding_box(css("#station-3 .ring"))
+  tab.scroll_by(css("html"), 0.0, box.y + box.height / 2.0 - 4.0)
+  wait(1s)
+  frame = tab.bounding_box(css(".frame"))
+  take_step(tab, each(Step.drag_by_finger, Step.tap_station, Step.click_station), (810, 674))
+  wait(1s)
+  expect tab.is_focused("Station D") and tab.bounding_box(css(".frame")) == frame
 }
