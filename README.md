@@ -38,6 +38,7 @@ From the owner, and these must always hold too:
 7. Relettering never moves, adds or removes a station, and each keeps its two neighbors.
 8. Relettering never changes which corners are covered, or whether the loop is closed.
 9. A click or a tap never moves a station.
+10. Delete, the arrow keys, Remove and Move never act on a station that the page showed as neither chosen nor visibly focused.
 
 Also from the owner:
 
@@ -47,6 +48,7 @@ Also from the owner:
 - A plan may have stations off the parcel, and the field book marks them. The boundary line is on the parcel.
 - "Stay on the parcel" keeps the stations that the search adds on the parcel, and never binds the chief's own. It starts off, is saved, and is left alone by Undo. With it on and no pins, both seasons have a plan at every stop of the slider.
 - A press on a station is a click until it's more than 6 pixels from where it began. A click chooses the station, and isn't a step to undo. Past 6 pixels it's a drag, even if it then comes back nearer.
+- The keys go to a station that's clicked, tapped or dragged, by a mouse or a finger.
 - The chosen station's northing and easting can be typed, in whole feet, with or without the comma. Both apply together, as one Undo step. A place where no station may stand, or anything but a whole number, is refused with the reason, and the station stays put.
 - Up to five stations can be pinned. A pinned one is a triangle, is read out as pinned, and is a "Control point" in the field book. Trying to drag, nudge, retype or remove it says to unpin it first. Clear all keeps it, and no note says that it can go.
 - Pinning or unpinning is one Undo step, and counts as changing the stations. Pins are saved, and a plan that was saved before there were pins opens with none.
@@ -72,6 +74,7 @@ Decided here:
 - If relettering would change a pinned station's letter, nothing changes, and the page names each such station. If every pin would keep its letter, it goes ahead.
 - The same station stays chosen when Undo, Redo or another tab changes its letter.
 - If she has sorted the field book's legs by a column, they stay sorted that way after a relettering.
+- A right click doesn't give a station the keys. One that has them and isn't chosen always has the focus ring.
 - Undo brings back stations and their pins, and leaves the season and the range alone. Borrowing a plan switches to its season.
 - A marker is wholly in view when its focus ring is. The map never pans past its own edge, so a station right beside that edge can still have its ring cut. A click or a tap doesn't pan the map.
 - The printout has the whole map, without the screen's zoom or shading.

@@ -90,13 +90,17 @@ test "whatever came before, the keys are on the station that was pressed, or on 
   }
 }
 
-test "a press on a station at the window's edge doesn't scroll the page" {
-  tab = open_page()
-  box = tab.bounding_box(css("#station-3 .ring"))
-  tab.scroll_by(css("html"), 0.0, box.y + box.height / 2.0 - 4.0)
+test "a finger on a station at the window's edge doesn't scroll the page" {
+  (tab, whole) = (open_page(), css("html"))
+  tab.resize(1440, 500)
+  ring = tab.bounding_box(css("#station-3 .ring"))
+  (x, y) = (ring.x + ring.width / 2.0, ring.y + ring.height / 2.0)
+  tab.scroll_by(whole, 0.0, y - each(500.0, 503.0))
   wait(1s)
-  frame = tab.bounding_box(css(".frame"))
-  take_step(tab, each(Step.drag_by_finger, Step.tap_station, Step.click_station), (810, 674))
+  before = tab.bounding_box(whole)
+
+  // A step that named the map would itself scroll that into view.
+  tab.finger_down(whole, x, y - 5.0)
   wait(1s)
-  expect tab.is_focused("Station D") and tab.bounding_box(css(".frame")) == frame
+  expect tab.is_focused("Station D") and tab.bounding_box(whole) == before
 }

@@ -19,5 +19,7 @@ text { font-size: 15px; font-weight: 700; fill: var(--paper); text-anchor: middl
 
 @media screen {
   :is(.station, .corner):hover .ring, .chosen .ring { fill: #fff; fill-opacity: 0.55; stroke: var(--ink); stroke-width: 1.5 }
-  :is(.station, .corner):focus-visible .ring { stroke: var(--shot); stroke-width: 3 }
+
+  /* A station that has the keys is always marked, whatever the browser makes of how it got them. */
+  :is(.station, .corner):focus-visible .ring, .station:focus:not(.chosen) .ring { stroke: var(--shot); stroke-width: 3 }
 }

@@ -84,6 +84,8 @@ pub view StationMarker(station: Station) {
     on.keydown={press(event)}
     on.pointerdown={pointer.press_station(station, event)}
     on.pointermove={}
+    // A press that didn't choose this station, such as a right click, mustn't give it the keys.
+    on.mousedown={if desk.chosen != :station(station.letter) { event.prevent_default() }}
   >
     <Grip station={station}/>
     <g class="symbol">

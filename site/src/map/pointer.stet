@@ -2,6 +2,7 @@
 import page
 import extra/gestures
 import ../desk
+import ../keys
 import ../rules/farm
 import ../rules/geometry { Point }
 import ../rules/plan { Letter, Station }
@@ -32,6 +33,9 @@ pub fn press_station(station: Station, event: PointerEvent) {
   @grip = Grip { pointer: event.id, east: station.at.x - at.x, south: station.at.y - at.y }
   @click_at = (event.client_x, event.client_y)
   desk.pick_up(station.letter)
+
+  // The browser does this for a mouse, but not for a finger that drags.
+  if event.touch or event.pen { keys.give_to(station.letter) }
 }
 
 pub fn press_corner(event: PointerEvent) {
@@ -79,7 +83,7 @@ pub fn cancel(event: PointerEvent) {
 // A marker asks this as it gets the focus, so that the map never slides from under a press. The
 // browser's answer isn't enough, since it can credit the keys with a station that a tap added.
 pub fn gave_focus() -> Bool {
-  @just_added.take() is not none or not page.exists("#map :focus-visible")
+  @just_added.take() is not none or @grip is not none or not page.exists("#map :focus-visible")
 }
 
 // Returns whether this pointer had a grip on a station.

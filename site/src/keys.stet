@@ -1,0 +1,11 @@
+// Delete and the arrow keys act on the station that has the focus.
+import browser
+import ./rules/plan { Letter }
+
+// Unlike `Window.focus`, this doesn't scroll the map from under a finger.
+pub action give_to(letter: Letter) {
+  restart if running
+
+  await next_draw()
+  document.query_selector("#station-{letter}")?.focus(prevent_scroll: true)
+}
