@@ -1,7 +1,9 @@
 // Which station Delete and the arrow keys act on.
 import random
 import test_tabs { BrowserTab, css, wait }
-import ./helpers { click_map, draft, drag, open_page, place_of, point, stations_on }
+import ./helpers {
+  click_map, draft, drag, open_page, place_of, point, reletter, stations_on, text_of,
+}
 
 with test_tabs
 
@@ -19,6 +21,17 @@ test "after a finger drags a station, the keys act on that one" {
   expect stations_on(tab) == draft[..2] + ["C 830 385"] + draft[3..] + ["F 400 450"]
   tab.press("delete")
   expect stations_on(tab) == draft[..2] + draft[3..] + ["F 400 450"]
+}
+
+test "Undo leaves the keys on a station that was reached by Tab and isn't chosen" {
+  tab = open_page()
+  reletter(tab, "E")
+  click_map(tab, 660, 235)
+  tab.press("tab")
+  expect tab.is_focused("Station D")
+  tab.press("ctrl+z")
+  expect tab.is_focused("Station C") and places_of(tab, ":focus-visible") == ["930 395"]
+  expect text_of(tab, ".chosen") == "B"
 }
 
 type Step =
