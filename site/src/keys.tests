@@ -1,6 +1,6 @@
 // Which station Delete and the arrow keys act on.
 import random
-import test_tabs { BrowserTab, css, wait }
+import test_tabs { BrowserTab, css, open_tab, wait }
 import ./helpers {
   click_map, draft, drag, open_page, place_of, point, reletter, stations_on, text_of,
 }
@@ -116,4 +116,33 @@ test "a finger on a station at the window's edge doesn't scroll the page" {
   tab.finger_down(whole, x, y - 5.0)
   wait(1s)
   expect tab.is_focused("Station D") and tab.bounding_box(whole) == before
+}
+
+type Relettering = undo | redo | other_tab
+
+test "the keys and the choice each stay with their own station, whatever changes its letter" {
+  set_time_limit(300s)
+  var chance = random.new(each(0..12))
+  (tab, other) = (open_tab("/"), open_tab("/"))
+
+  // With a gap in the letters, a relettering also takes one marker away and draws another.
+  tab.press_in("Station {any_name(tab, edit chance)}", "delete")
+  for _ in 0..2 { reletter(tab, any_name(tab, edit chance)) }
+  for step in [Relettering.undo, :undo, :redo, :other_tab, :other_tab] {
+    tab.press_in("Station {any_name(tab, edit chance)}", "enter")
+    if chance.chance(0.3) { tab.press("escape") }
+    tab.focus("Station {any_name(tab, edit chance)}")
+    (chosen, focused) = (places_of(tab, ".chosen"), places_of(tab, ":focus"))
+    match step {
+      :undo => tab.press("ctrl+z")
+      :redo => tab.press("ctrl+shift+z")
+      :other_tab => reletter(other, any_name(other, edit chance))
+    }
+
+    expect places_of(tab, ".chosen") == chosen and places_of(tab, ":focus") == focused
+  }
+}
+
+fn any_name(tab: BrowserTab, edit chance: random.Rng) -> Text {
+  chance.choice(tab.texts(css(".station"))) else panic("there are stations")
 }

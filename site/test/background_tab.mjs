@@ -86,6 +86,8 @@ async function openTab(browserContextId) {
 const station = name => `document.querySelector('[aria-label="Station ${name}"] .head')`;
 const button = text => `[...document.querySelectorAll("button")].find(it => it.textContent == "${text}")`;
 const names = selector => `[...document.querySelectorAll("${selector}")].map(it => it.textContent).join()`;
+const marked = `[".station.chosen", ".station:focus-visible"]
+  .map(selector => document.querySelector(selector).getAttribute("transform")).join()`;
 const book = `[...document.querySelectorAll(".stations tbody tr")]
   .map(row => [...row.cells].slice(0, 3).map(cell => cell.textContent).join(" ")).join("; ")`;
 
@@ -115,6 +117,17 @@ try {
   await tab.expect(book, "A 4,475 5,415; B 4,810 5,280; C 4,895 5,530; D 4,745 5,800; E 4,460 5,680");
   await tab.press("Delete");
   await tab.expect(book, "A 4,475 5,415; B 4,810 5,280; C 4,895 5,530; E 4,460 5,680");
+
+  // The keys are on one station and the choice on the one before, through one relettering or several.
+  for (const [chosen, firsts] of [["A", ["D"]], ["B", ["C", "B"]], ["D", ["B", "E", "C"]]]) {
+    let before;
+    const tab = await afterRelettering(async it => {
+      await it.click(station(chosen));
+      await it.press("Tab");
+      before = await it.read(marked);
+    }, firsts);
+    await tab.expect(marked, before);
+  }
 } finally {
   await send("Browser.close").catch(() => {});
   await exited;
