@@ -48,7 +48,7 @@ Also from the owner:
 - A plan may have stations off the parcel, and the field book marks them. The boundary line is on the parcel.
 - "Stay on the parcel" keeps the stations that the search adds on the parcel, and never binds the chief's own. It starts off, is saved, and is left alone by Undo. With it on and no pins, both seasons have a plan at every stop of the slider.
 - A press on a station is a click until it's more than 6 pixels from where it began. A click chooses the station, and isn't a step to undo. Past 6 pixels it's a drag, even if it then comes back nearer.
-- The keys go to a station that's clicked, tapped or dragged, by a mouse or a finger.
+- The keys go to a station that's clicked, tapped or dragged, by a mouse or a finger. They stay with their station when its letter changes, whatever changes it, and whether or not it's chosen.
 - The chosen station's northing and easting can be typed, in whole feet, with or without the comma. Both apply together, as one Undo step. A place where no station may stand, or anything but a whole number, is refused with the reason, and the station stays put.
 - Up to five stations can be pinned. A pinned one is a triangle, is read out as pinned, and is a "Control point" in the field book. Trying to drag, nudge, retype or remove it says to unpin it first. Clear all keeps it, and no note says that it can go.
 - Pinning or unpinning is one Undo step, and counts as changing the stations. Pins are saved, and a plan that was saved before there were pins opens with none.

@@ -1,9 +1,9 @@
 // The plan that's being worked on. Every change to it goes through this file.
-import page
 import storage
 import extra/undo
 import widgets/toasts
 import ./hand
+import ./keys
 import ./rules/farm { Corner }
 import ./rules/geometry { Point }
 import ./rules/plan { Letter, Plan, Refusal, Station }
@@ -168,14 +168,12 @@ fn save(next: Plan) {
   @saved.set(next)
 }
 
-// If the chosen station has a new letter, the choice and the focus go with it.
+// The choice and the keys each stay with their station, if it has a new letter.
 fn keep_up_with(next: Plan) {
-  if @chosen is :station(was) {
+  if @chosen is :station(was) { choose(:station(next.letter_for(was, @known_stations))) }
+  if keys.holder() is some(was) {
     now = next.letter_for(was, @known_stations)
-    if now != was {
-      choose(:station(now))
-      if page.exists("#station-{was}:focus") { Window.focus("station-{now}") }
-    }
+    if now != was { keys.give_to(now) }
   }
 
   @known_stations = next.stations

@@ -2,6 +2,12 @@
 import browser
 import ./rules/plan { Letter }
 
+// This doesn't look for `:focus`, which nothing matches while the tab is in the background.
+pub fn holder() -> Letter? {
+  id = try document.active_element?.id
+  Letter.of(try (try id.strip_prefix("station-")).to_int())
+}
+
 // Unlike `Window.focus`, this doesn't scroll the map from under a finger.
 pub action give_to(letter: Letter) {
   restart if running

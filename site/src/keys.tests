@@ -139,7 +139,10 @@ test "the keys and the choice each stay with their own station, whatever changes
       :other_tab => reletter(other, any_name(other, edit chance))
     }
 
-    expect places_of(tab, ".chosen") == chosen and places_of(tab, ":focus") == focused
+    // If a relettering changed nothing, Undo and Redo reach the removal.
+    left = places_of(tab, "")
+    expect places_of(tab, ".chosen") == chosen.filter(it => left.has(it))
+    expect places_of(tab, ":focus") == focused.filter(it => left.has(it))
   }
 }
 
