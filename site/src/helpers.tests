@@ -33,6 +33,11 @@ pub fn stations_on(tab: BrowserTab) -> List<Text> {
   tab.texts(css(".station")).map(name => "{name} {place_of(tab, "#station-{name[0] - 'A'}")}")
 }
 
+// The places of the stations that match, such as "410 320".
+pub fn places_of(tab: BrowserTab, selector: Str) -> List<Text> {
+  tab.texts(css(".station{selector}")).map(name => place_of(tab, "#station-{name[0] - 'A'}"))
+}
+
 pub const draft: List<Text> = ["A 410 320", "B 660 235", "C 930 395", "D 810 670", "E 545 655"]
 
 // The window is large enough to show the whole map.
@@ -59,6 +64,12 @@ pub fn start_drag(tab: BrowserTab, from: (Int, Int), to: (Int, Int)) {
 pub fn drag(tab: BrowserTab, from: (Int, Int), to: (Int, Int)) {
   start_drag(tab, from, to)
   tab.pointer_up()
+}
+
+pub fn finger_drag(tab: BrowserTab, from: (Int, Int), to: (Int, Int)) {
+  tab.finger_down(css("#map"), F64(from.0), F64(from.1))
+  tab.finger_move(css("#map"), F64(to.0), F64(to.1))
+  tab.finger_up()
 }
 
 pub fn type_position(tab: BrowserTab, name: Str, northing: Str, easting: Str) {

@@ -2,16 +2,10 @@
 import random
 import test_tabs { BrowserTab, css, open_tab, wait }
 import ./helpers {
-  click_map, draft, drag, open_page, place_of, point, reletter, stations_on, text_of,
+  click_map, draft, drag, finger_drag, open_page, places_of, point, reletter, stations_on, text_of,
 }
 
 with test_tabs
-
-fn finger_drag(tab: BrowserTab, from: (Int, Int), to: (Int, Int)) {
-  tab.finger_down(css("#map"), F64(from.0), F64(from.1))
-  tab.finger_move(css("#map"), F64(to.0), F64(to.1))
-  tab.finger_up()
-}
 
 test "after a finger drags a station, the keys act on that one" {
   tab = open_page()
@@ -46,11 +40,6 @@ type Step =
   | tap_corner
   | nudge
   | delete
-
-// The places of the stations that match, such as "410 320".
-fn places_of(tab: BrowserTab, selector: Str) -> List<Text> {
-  tab.texts(css(".station{selector}")).map(name => place_of(tab, "#station-{name[0] - 'A'}"))
-}
 
 fn coordinates(place: Str) -> (Int, Int) {
   [x, y] = place.split(' ').list().filter_map(it => it.to_int()) else panic("it's not a place")
