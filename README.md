@@ -56,6 +56,7 @@ Also from the owner:
 - The search starts over when the pins, the range or the checkbox change, and answers within about five seconds. If a season has no plan, the page says so and offers the other's. It names any pinned station that's in or within 3 ft of something that blocks in that season, and the thing.
 - Reletter makes the chosen station A, and the others B, C and so on, round the loop in its present direction. The field book then starts from it, and it stays chosen. It works on any number of stations, whether or not the loop is closed.
 - Relettering is one Undo step, unless it changes nothing. It's saved, and counts as changing the stations. Only the button reletters.
+- A tab that missed another's save can't always know which station is which. So anything done to a station there applies to the one that now stands exactly where the tab showed it, whatever its letter. If none stands there, even if it was only moved a foot, the plan doesn't change. The tab catches up, says that another tab has changed the plan, and leaves no station chosen or under the keys.
 - Add puts a station at least 3 ft from every building and hedge.
 - The map has room for up to six notes, and a wide screen says how many more there are. No line strikes through a place name.
 - The field book gives a northing and an easting in whole feet for each station, in the loop's order, and for each corner. Both are 5,000 at corner 1, and north is up the map. Thousands have a comma.
@@ -72,7 +73,8 @@ Decided here:
 - A typed comma has to be in its place, so "48,00" is refused, and so is "4800.0". What was refused stays in the field with the reason, until the station moves, another is chosen or the plan's letters change. A zoomed map pans to a typed position.
 - Add's 3 ft binds only the button. A click, a drag or a typed position can put a station closer.
 - If relettering would change a pinned station's letter, nothing changes, and the page names each such station. If every pin would keep its letter, it goes ahead.
-- The same station stays chosen when Undo, Redo or another tab changes its letter.
+- The same station stays chosen when Undo, Redo or another tab changes its letter. If it has left its place and the letters have changed too, it loses the choice and the keys.
+- Hearing that another tab has changed the stations calls off a drag. If the tab missed that save, the drag is set down by the rule for a missed save.
 - If she has sorted the field book's legs by a column, they stay sorted that way after a relettering.
 - A right click doesn't give a station the keys. One that has them and isn't chosen always has the focus ring.
 - Undo brings back stations and their pins, and leaves the season and the range alone. Borrowing a plan switches to its season.

@@ -18,8 +18,8 @@ import ./words/typed
 live saved = storage.slot("plan", first_draft(), on.outside_change: follow_other_tab())
 live settled = @saved.value
 
-// The stations as this tab last saved or heard them, to tell whether another tab has changed any.
-var known_stations = copy @settled.stations
+// The plan as this tab last saved or heard it, to tell whether another tab has changed any station.
+var known = copy @settled
 
 var history = undo.History<Plan>.new()
 
@@ -78,10 +78,11 @@ fn supersede(edit was: Plan, take now: Plan) { was = now }
 
 pub fn choose(choice: Choice) { @chosen = choice }
 
-pub fn pick_up(drawn: Letter) {
-  letter = newest_letter(drawn)
+pub fn pick_up(drawn: Letter) -> Letter? {
+  letter = try newest_letter(drawn)
   choose(:station(letter))
   hand.hold(@settled.find(letter))
+  letter
 }
 
 // Over another station, the carried one waits at its last good place.
@@ -92,12 +93,21 @@ pub fn carry_to(point: Point) {
   hand.hold(trial.find(station.letter))
 }
 
-pub fn set_down() { settle(it => it = copy @current) }
+pub fn set_down() {
+  station = copy (@carried else return)
+  put_back()
+  letter = newest_letter(station.letter) else return
+  settle(it => {
+    if it.find(letter)?.at != station.at { it.move(letter, station.at) }
+  }) catch refusal {
+    refuse(refusal)
+  }
+}
 
 pub fn put_back() { hand.hold(none) }
 
 pub fn nudge(drawn: Letter, east: Int, south: Int) {
-  letter = newest_letter(drawn)
+  letter = newest_letter(drawn) else return
   choose(:station(letter))
   settle(it => {
     station = it.find(letter) else return
@@ -108,7 +118,7 @@ pub fn nudge(drawn: Letter, east: Int, south: Int) {
 }
 
 pub fn retype(drawn: Letter, northing: Str, easting: Str) {
-  letter = newest_letter(drawn)
+  letter = newest_letter(drawn) else return
   settle(it => typed.retype(edit it, letter, northing, easting))
 }
 
@@ -124,18 +134,18 @@ pub fn add_station(point: Point) -> Letter? {
 }
 
 pub fn remove_station(drawn: Letter) {
-  letter = newest_letter(drawn)
+  letter = newest_letter(drawn) else return
   settle(it => it.remove(letter)) catch refusal { return refuse(refusal) }
   choose(:nothing)
 }
 
 pub fn set_pinned(drawn: Letter, is_pinned: Bool) {
-  letter = newest_letter(drawn)
+  letter = newest_letter(drawn) else return
   settle(it => it.set_pinned(letter, is_pinned)) catch refusal { refuse(refusal) }
 }
 
 pub fn reletter(drawn: Letter) {
-  first = newest_letter(drawn)
+  first = newest_letter(drawn) else return
   settle(it => it.reletter(first)) catch refused { toasts.show(unpin_to_reletter(refused.pins)) }
 }
 
@@ -170,13 +180,16 @@ fn save(next: Plan) {
 
 // The choice and the keys each stay with their station, if it has a new letter.
 fn keep_up_with(next: Plan) {
-  if @chosen is :station(was) { choose(:station(next.letter_for(was, @known_stations))) }
+  if @chosen is :station(was) {
+    choose(if next.letter_for(was, @known) is some(now) { :station(now) } else { :nothing })
+  }
+
   if keys.holder() is some(was) {
-    now = next.letter_for(was, @known_stations)
+    now = next.letter_for(was, @known)
     if now != was { keys.give_to(now) }
   }
 
-  @known_stations = next.stations
+  @known = next
 }
 
 // A tab that the browser has frozen doesn't hear other tabs' saves, so `settled` may be behind.
@@ -185,10 +198,18 @@ pub fn newest_plan() -> Plan {
   copy @settled
 }
 
-// If the save that it missed was a relettering, the letter that it has drawn is another station's.
-fn newest_letter(drawn: Letter) -> Letter {
-  shown = copy @settled.stations
-  newest_plan().letter_for(drawn, shown)
+// The save that it missed may have given any letter to any station, so only the place can be
+// trusted. If no station stands there now, this says so, and there's nothing to act on.
+fn newest_letter(drawn: Letter) -> Letter? {
+  shown = copy @settled
+  letter = newest_plan().letter_in_place_of(drawn, shown)
+  if letter is none {
+    choose(:nothing)
+    if keys.holder() is not none { keys.give_to(none) }
+    toasts.show("Another tab has changed the plan, and that station is no longer where it was.")
+  }
+
+  letter
 }
 
 pub type Direction = back | forward
@@ -210,7 +231,7 @@ pub fn step(direction: Direction) {
 
 // Once another tab has changed the stations, Undo would erase its work.
 fn follow_other_tab() {
-  if @settled.stations == @known_stations { return }
+  if @settled.stations == @known.stations { return }
   keep_up_with(@settled)
   put_back()
   @history.clear()

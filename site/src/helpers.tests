@@ -102,3 +102,14 @@ pub fn open_plan(points: [Point], width: Int) -> BrowserTab {
   tab.resize(width, 1000)
   tab
 }
+
+pub fn saved_plan(tab: BrowserTab) -> Plan {
+  json.try_decode<Plan>(tab.stored(:local, "plan") else "") else panic("the tab has saved")
+}
+
+// Saves a change as another tab would, while this one isn't listening.
+pub fn miss<E>(tab: BrowserTab, change: fn(edit Plan) fails E) fails E {
+  var theirs = saved_plan(tab)
+  change(edit theirs)
+  tab.store(:local, "plan", json.encode(theirs), is_heard: false)
+}

@@ -8,10 +8,12 @@ pub fn holder() -> Letter? {
   Letter.of(try (try id.strip_prefix("station-")).to_int())
 }
 
-// Unlike `Window.focus`, this doesn't scroll the map from under a finger.
-pub action give_to(letter: Letter) {
+// With no such station, the map's frame takes them, as it does when a marker is removed. Unlike
+// `Window.focus`, this doesn't scroll the map from under a finger.
+pub action give_to(letter: Letter?) {
   restart if running
 
   await next_draw()
-  document.query_selector("#station-{letter}")?.focus(prevent_scroll: true)
+  marker = if letter is some(it) { document.query_selector("#station-{it}") } else { none }
+  (marker else document.element(".zoomable-frame")).focus(prevent_scroll: true)
 }

@@ -3,24 +3,13 @@ import json
 import random
 import test_tabs { BrowserTab, css, open_tab }
 import ./helpers {
-  click_map, drag, finger_drag, open_page, places_of, season_switch, start_drag, station_rows,
-  stations_on, text_of,
+  click_map, drag, finger_drag, miss, open_page, places_of, saved_plan, season_switch, start_drag,
+  station_rows, stations_on, text_of,
 }
 import ./rules/geometry { Point }
 import ./rules/plan { Plan }
 
 with test_tabs
-
-fn saved_plan(tab: BrowserTab) -> Plan {
-  json.try_decode<Plan>(tab.stored(:local, "plan") else "") else panic("the tab has saved")
-}
-
-// Saves a change as another tab would, while this one isn't listening.
-fn miss<E>(tab: BrowserTab, change: fn(edit Plan) fails E) fails E {
-  var theirs = saved_plan(tab)
-  change(edit theirs)
-  tab.store(:local, "plan", json.encode(theirs), is_heard: false)
-}
 
 fn says_plan_changed(tab: BrowserTab) -> Bool {
   text_of(tab, ".toast").contains("Another tab has changed the plan")

@@ -1,5 +1,5 @@
 import test_tabs { BoundingBox, BrowserTab, css, wait }
-import ../helpers { click_map, open_page, stations_on }
+import ../helpers { click_map, miss, open_page, stations_on }
 
 with test_tabs
 
@@ -140,4 +140,16 @@ test "tabbing to a marker that's out of the frame doesn't scroll the page off th
     tab_to(tab, name)
     expect tab.bounding_box(css(".frame")) == frame
   }
+}
+
+test "in a tab that missed a relettering, the map pans to the station that was moved" {
+  set_time_limit(120s)
+  tab = open_page()
+  click_map(tab, 930, 395)
+  for _ in 0..2 { tab.fire_event("Zoom in", "click") }
+  wait(1s)
+  miss(tab, it => it.reletter(4))
+  if each(false, true) { tab.press("up") } else { tab.press_in("Northing", "enter") }
+  wait(1s)
+  expect is_in_frame(tab, "Station D")
 }

@@ -50,7 +50,7 @@ pub view CornerMarker(coverage: Coverage) {
 pub view StationMarker(station: Station) {
   fn nudge(east: Int, south: Int) {
     desk.nudge(station.letter, east, south)
-    show_station(station.letter)
+    show_chosen()
   }
 
   fn press(event: KeyEvent) {
@@ -84,8 +84,6 @@ pub view StationMarker(station: Station) {
     on.keydown={press(event)}
     on.pointerdown={pointer.press_station(station, event)}
     on.pointermove={}
-    // A press that didn't choose this station, such as a right click, mustn't give it the keys.
-    on.mousedown={if desk.chosen != :station(station.letter) { event.prevent_default() }}
   >
     <Grip station={station}/>
     <g class="symbol">
@@ -99,6 +97,10 @@ pub view StationMarker(station: Station) {
       <text>{station.name()}</text>
     </g>
   </g>
+}
+
+pub fn show_chosen() {
+  if desk.chosen is :station(letter) { show_station(letter) }
 }
 
 pub fn show_station(letter: Letter) {

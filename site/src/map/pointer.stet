@@ -27,15 +27,24 @@ var just_added: Letter? = none
 
 pub fn press_station(station: Station, event: PointerEvent) {
   press_marker(event)
-  if event.button != 0 or desk.carried is not none { return }
+  letter = take_hold(station, event)
+
+  // The browser gives the keys to the marker that a mouse presses. That won't do if the press chose
+  // no station, or one with a new letter, and it doesn't happen for a finger that drags.
+  if letter != station.letter or event.touch or event.pen {
+    event.prevent_default()
+    if letter is not none { keys.give_to(letter) }
+  }
+}
+
+// Returns the letter of the station that the press has picked up, if any.
+fn take_hold(station: Station, event: PointerEvent) -> Letter? {
+  if event.button != 0 or desk.carried is not none { return none }
 
   at = point_under(event)
   @grip = Grip { pointer: event.id, east: station.at.x - at.x, south: station.at.y - at.y }
   @click_at = (event.client_x, event.client_y)
   desk.pick_up(station.letter)
-
-  // The browser does this for a mouse, but not for a finger that drags.
-  if event.touch or event.pen { keys.give_to(station.letter) }
 }
 
 pub fn press_corner(event: PointerEvent) {

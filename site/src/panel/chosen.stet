@@ -1,7 +1,7 @@
 // The chosen station's position, to read or to type, its pin, and relettering from it.
 import icons { Icon }
 import ../desk
-import ../map/markers { show_station }
+import ../map/markers { show_chosen }
 import ../rules/plan { Station }
 import ../words/entries { position_of }
 
@@ -39,7 +39,7 @@ pub view PositionForm(station: Station?) {
     }
 
     show_position()
-    show_station(letter)
+    show_chosen()
   }
 
   <form aria-label="The chosen station’s position" on.submit={move()}>

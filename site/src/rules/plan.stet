@@ -123,11 +123,26 @@ pub fn Plan.find(self, letter: Letter) -> Station? {
   @stations.first_where(it => it.letter == letter)
 }
 
-// The letter that one of the earlier stations has now. It's known by its place, unless it has
-// moved.
-pub fn Plan.letter_for(self, letter: Letter, earlier: [Station]) -> Letter {
-  was = earlier.first_where(it => it.letter == letter) else return letter
-  @stations.first_where(it => it.at == was.at)?.letter else letter
+// The letter of the station that stands exactly where this one stood in an earlier plan.
+pub fn Plan.letter_in_place_of(self, letter: Letter, earlier: Plan) -> Letter? {
+  claim every found: Letter {
+    (result == found) == any was in earlier.stations {
+      was.letter == letter and any now in @stations { now.letter == found and now.at == was.at }
+    }
+  }
+
+  was = try earlier.find(letter)
+  @stations.first_where(it => it.at == was.at)?.letter
+}
+
+// The letter that a station of an earlier plan goes by now. One that has left its place is known by
+// its letter, unless there has been a relettering, which may have given that to another.
+pub fn Plan.letter_for(self, letter: Letter, earlier: Plan) -> Letter? {
+  if @letter_in_place_of(letter, earlier) is some(now) { return now }
+
+  is_relettered =
+    earlier.stations.any(was => @stations.any(now => now.at == was.at and now.letter != was.letter))
+  if is_relettered { none } else { letter }
 }
 
 // Somewhere near the middle of the map to put a station, for someone who hasn't pointed at a place.
