@@ -1,5 +1,7 @@
 import test_tabs { BrowserTab, css, open_tab }
-import ../helpers { draft, open_page, start_drag, stations_on, text_of, type_position }
+import ../helpers {
+  draft, open_page, pin, start_drag, station_rows, stations_on, text_of, type_position,
+}
 
 with test_tabs
 
@@ -58,4 +60,26 @@ test "the keys in a field don't nudge or remove the station" {
   tab.press_in("Station A", "enter")
   for key in ["left", "up", "backspace", "delete"] { tab.press_in("Northing", key) }
   expect stations_on(tab) == draft
+}
+
+const not_whole = "The northing has to be a whole number of feet, such as 4,800."
+
+fn reason_on(tab: BrowserTab) -> Text { text_of(tab, "form [role=alert]") }
+
+test "Unpin keeps a typed position, and Pin keeps a refused one with its reason" {
+  tab = open_tab("/")
+  pin(tab, "A")
+  tab.type("Northing", "4800")
+  tab.type("Easting", "5300")
+  tab.click("Move A")
+  tab.click("Unpin A")
+  expect position_on(tab) == "4800; 5300" and reason_on(tab) == ""
+  tab.click("Move A")
+  expect station_rows(tab)[0] == "A | 4,800 | 5,300 | "
+
+  tab.type("Northing", "48,00")
+  tab.click("Move A")
+  tab.click("Pin A as a control point")
+  expect position_on(tab) == "48,00; 5,300" and reason_on(tab) == not_whole
+  expect station_rows(tab)[0] == "A | 4,800 | 5,300 | Control point"
 }
