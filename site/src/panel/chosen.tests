@@ -1,6 +1,8 @@
+import random
 import test_tabs { BrowserTab, css, open_tab }
+import ../rules/geometry { Point }
 import ../helpers {
-  draft, open_page, pin, start_drag, station_rows, stations_on, text_of, type_position,
+  draft, miss, open_page, pin, start_drag, station_rows, stations_on, text_of, type_position,
 }
 
 with test_tabs
@@ -82,4 +84,63 @@ test "Unpin keeps a typed position, and Pin keeps a refused one with its reason"
   tab.click("Pin A as a control point")
   expect position_on(tab) == "48,00; 5,300" and reason_on(tab) == not_whole
   expect station_rows(tab)[0] == "A | 4,800 | 5,300 | Control point"
+}
+
+const unpin_first = "That station is pinned. Unpin it first."
+
+type Step = type_good | type_bad | move | switch_pin
+
+test "the fields and the reason agree with a plain model, through typing, moving and pinning" {
+  set_time_limit(300s)
+  var chance = random.new(each(0..8))
+  tab = open_tab("/")
+  tab.press_in("Station A", "enter")
+
+  // `refused` is the text that the reason was given for.
+  var northing = 4810, is_pinned = false, typed = "4,810", refused = "", reason = ""
+  for _ in 0..30 {
+    step = chance.choice([Step.type_good, :type_bad, :move, :move, :switch_pin, :switch_pin])
+    match step else panic("there are six") {
+      :type_good => typed = "{4800 + chance.below(20)}"
+      :type_bad => typed = "48,{chance.below(20).zero_pad(2)}"
+      :move => {
+        tab.click("Move A")
+        if typed.starts_with("48,") or is_pinned {
+          (refused, reason) = (typed, if is_pinned { unpin_first } else { not_whole })
+        } else {
+          northing = typed.replace(",", "").to_int() else panic("it's a good position")
+          (typed, reason) = (northing.with_commas(), "")
+        }
+      }
+      :switch_pin => {
+        tab.click(if is_pinned { "Unpin A" } else { "Pin A as a control point" })
+        is_pinned = not is_pinned
+        if not is_pinned and reason == unpin_first { reason = "" }
+        if is_pinned and (reason == "" or typed != refused) {
+          (typed, reason) = (northing.with_commas(), "")
+        }
+      }
+    }
+
+    if step == :type_good or step == :type_bad { tab.type("Northing", typed) }
+    expect position_on(tab) == "{typed}; 5,280" and reason_on(tab) == reason
+    expect station_rows(tab)[0].starts_with("A | {northing.with_commas()} | 5,280")
+  }
+}
+
+test "a position that's refused keeps its reason, whatever save the tab had missed" {
+  tab = open_tab("/")
+  tab.press_in("Station A", "shift+up")
+  tab.type("Northing", "48,00")
+  change = each("reletter", "add", "remove", "pin")
+  miss(tab, it => match change {
+    "reletter" => it.reletter(4)
+    "add" => _ = it.add(Point(330, 440))
+    "remove" => it.remove(1)
+    else => it.set_pinned(0, true)
+  })
+
+  tab.click("Move A")
+  expect position_on(tab) == "48,00; 5,280"
+  expect reason_on(tab) == if change == "pin" { unpin_first } else { not_whole }
 }
