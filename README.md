@@ -50,6 +50,7 @@ Also from the owner:
 - A press on a station is a click until it's more than 6 pixels from where it began. A click chooses the station, and isn't a step to undo. Past 6 pixels it's a drag, even if it then comes back nearer.
 - The keys go to a station that's clicked, tapped or dragged, by a mouse or a finger. They stay with their station when its letter changes, whatever changes it, and whether or not it's chosen.
 - The chosen station's northing and easting can be typed, in whole feet, with or without the comma. Both apply together, as one Undo step. A place where no station may stand, or anything but a whole number, is refused with the reason, and the station stays put.
+- Unpin keeps whatever is in those fields. "Unpin it first" then goes, and any other reason stays. Pin keeps a refused position with its reason, and otherwise shows the station's own.
 - Up to five stations can be pinned. A pinned one is a triangle, is read out as pinned, and is a "Control point" in the field book. Trying to drag, nudge, retype or remove it says to unpin it first. Clear all keeps it, and no note says that it can go.
 - Pinning or unpinning is one Undo step, and counts as changing the stations. Pins are saved, and a plan that was saved before there were pins opens with none.
 - A suggested plan has each pinned station, in its place, with its letter and still pinned, in any order. The 3 ft and the 20° bind them too. Added stations take the first free letters.
@@ -71,6 +72,7 @@ Decided here:
 - One shot is drawn to each corner: the shortest clear one, or else the nearest station's. A line that's both blocked and too long is shown as blocked.
 - Distances are shown rounded up to the foot.
 - A typed comma has to be in its place, so "48,00" is refused, and so is "4800.0". What was refused stays in the field with the reason, until the station moves, another is chosen or the plan's letters change. A zoomed map pans to a typed position.
+- Once she has edited a refused position, it's no longer the one that was refused, so Pin shows the station's own. The fields treat a pin that Undo, Redo or another tab changes just as they do the button's.
 - Add's 3 ft binds only the button. A click, a drag or a typed position can put a station closer.
 - If relettering would change a pinned station's letter, nothing changes, and the page names each such station. If every pin would keep its letter, it goes ahead.
 - The same station stays chosen when Undo, Redo or another tab changes its letter. If it has left its place and the letters have changed too, it loses the choice and the keys.

@@ -2,39 +2,68 @@
 import icons { Icon }
 import ../desk
 import ../map/markers { show_chosen }
-import ../rules/plan { Station }
+import ../rules/geometry { Point }
+import ../rules/plan { Letter, Station }
 import ../words/entries { position_of }
+import ../words/refusals { explain }
+
+// A reason may name another station, so it depends on everyone's letters.
+data Situation { letter: Letter?, at: Point?, letters: List<Letter> }
+
+// What was typed, and why it was refused. That stands for as long as the situation does.
+data RefusedPosition { typed: (Text, Text), reason: Text, situation: Situation }
+
+live situation = Situation {
+  letter: desk.chosen_station?.letter,
+  at: desk.chosen_station?.at,
+  letters: desk.current.stations.map(it => it.letter),
+}
 
 pub view PositionForm(station: Station?) {
   var northing = ""
   var easting = ""
-  var reason = ""
-  live letters = desk.current.stations.map(it => it.letter)
+  var refusal: RefusedPosition? = none
 
   fn show_position() {
     position = desk.chosen_station.map(it => position_of(it.at))
     @northing = position?.northing.with_commas() else ""
     @easting = position?.easting.with_commas() else ""
-    @reason = ""
+    @refusal = none
   }
 
+  // A refusal can be newer than the change, if Move is what made this tab catch up with another.
   task follow_station {
-    restart on station
+    restart on @situation.letter, @situation.at
 
-    show_position()
+    if @refusal?.situation != @situation { show_position() }
   }
 
-  // The reason may name another station, by a letter that it no longer has.
   task follow_letters {
-    restart on @letters
+    restart on @situation.letters
 
-    if @reason != "" { show_position() }
+    if @refusal is some(it) and it.situation != @situation { show_position() }
+  }
+
+  task follow_pin {
+    restart on station?.is_pinned
+
+    if station?.is_pinned == true {
+      // Text that was never applied mustn't pass for the control point's position.
+      if @refusal?.typed != (@northing, @easting) { show_position() }
+    } else if @refusal?.reason == explain(:pinned) {
+      @refusal = none
+    }
   }
 
   fn move() {
     letter = station?.letter else return
     desk.retype(letter, @northing, @easting) catch refused {
-      @reason = refused.reason
+      @refusal = RefusedPosition {
+        typed: (@northing, @easting),
+        reason: refused.reason,
+        situation: @situation,
+      }
+
       return
     }
 
@@ -52,7 +81,7 @@ pub view PositionForm(station: Station?) {
       <input inputmode="numeric" disabled={station is none} value={edit @easting}/>
     </label>
     <button disabled={station is none}>{button_label("Move", station)}</button>
-    <p role="alert">{@reason}</p>
+    <p role="alert">{@refusal?.reason else ""}</p>
   </form>
 }
 
