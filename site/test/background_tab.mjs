@@ -128,6 +128,11 @@ try {
     }, firsts);
     await tab.expect(marked, before);
   }
+
+  // A page test can't read a stroke. This station isn't chosen, and the browser wouldn't ring it.
+  await tab.show();
+  await tab.read(`${station("A")}.closest(".station").focus({ focusVisible: false })`);
+  await tab.expect(`getComputedStyle(document.querySelector(":focus .ring")).strokeWidth`, "3px");
 } finally {
   await send("Browser.close").catch(() => {});
   await exited;

@@ -90,9 +90,12 @@ pub fn cancel(event: PointerEvent) {
 }
 
 // A marker asks this as it gets the focus, so that the map never slides from under a press. The
-// browser's answer isn't enough, since it can credit the keys with a station that a tap added.
+// browser's answer isn't enough, since it can credit the keys with a station that a finger added or
+// is holding.
 pub fn gave_focus() -> Bool {
-  @just_added.take() is not none or @grip is not none or not page.exists("#map :focus-visible")
+  @just_added.take() is not none
+    or desk.carried is not none
+    or not page.exists("#map :focus-visible")
 }
 
 // Returns whether this pointer had a grip on a station.
