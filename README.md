@@ -3,13 +3,9 @@
 A newspaper map of a made-up farm, for finding how few tripod setups will see every boundary corner, with the leaves on the trees or off. It's a web page with no server, written in Stet. Stet's pages are experimental, and this one has been tried only in Chromium.
 
     stet run --watch    # serves the page, and needs Node 22.15 or later
-    stet test           # runs the tests, some of them in Chromium
+    stet test --scripts # runs the tests, some of them in Chromium
     stet prove          # proves the claims
     stet release        # writes the site to site/dist
-
-## A question for the owner
-
-Should Reletter be allowed to change a pinned station's letter? Its ticket doesn't mention pins, and rule 4 says that nothing does. So for now a relettering that would is refused, and the page names the stations to unpin. Lettering round the pins was the other choice, but it would leave the book out of walking order.
 
 ## Using it
 
@@ -57,6 +53,8 @@ Also from the owner:
 - The search starts over when the pins, the range or the checkbox change, and answers within about five seconds. If a season has no plan, the page says so and offers the other's. It names any pinned station that's in or within 3 ft of something that blocks in that season, and the thing.
 - Reletter makes the chosen station A, and the others B, C and so on, round the loop in its present direction. The field book then starts from it, and it stays chosen. It works on any number of stations, whether or not the loop is closed.
 - Relettering is one Undo step, unless it changes nothing. It's saved, and counts as changing the stations. Only the button reletters.
+- If relettering would change a pinned station's letter, nothing changes, and the page names each such station. If every pin would keep its letter, it goes ahead.
+- If she has sorted the field book's legs by a column, they stay sorted that way after a relettering.
 - A tab that missed another's save can't always know which station is which. So anything done to a station there applies to the one that now stands exactly where the tab showed it, whatever its letter. If none stands there, even if it was only moved a foot, the plan doesn't change. The tab catches up, says that another tab has changed the plan, and leaves no station chosen or under the keys.
 - Add puts a station at least 3 ft from every building and hedge.
 - The map has room for up to six notes, and a wide screen says how many more there are. No line strikes through a place name.
@@ -74,10 +72,8 @@ Decided here:
 - A typed comma has to be in its place, so "48,00" is refused, and so is "4800.0". What was refused stays in the field with the reason, until the station moves, another is chosen or the plan's letters change. A zoomed map pans to a typed position.
 - Once she has edited a refused position, it's no longer the one that was refused, so Pin shows the station's own. The fields treat a pin that Undo, Redo or another tab changes just as they do the button's.
 - Add's 3 ft binds only the button. A click, a drag or a typed position can put a station closer.
-- If relettering would change a pinned station's letter, nothing changes, and the page names each such station. If every pin would keep its letter, it goes ahead.
 - The same station stays chosen when Undo, Redo or another tab changes its letter. If it has left its place and the letters have changed too, it loses the choice and the keys.
-- Hearing that another tab has changed the stations calls off a drag. If the tab missed that save, the drag is set down by the rule for a missed save.
-- If she has sorted the field book's legs by a column, they stay sorted that way after a relettering.
+- Hearing that another tab has changed the stations calls off a drag. If the tab missed that save, the drag is set down by the rule for a missed save. Choosing a station with Enter or Space doesn't make a tab catch up, but whatever she then does to it will.
 - A right click doesn't give a station the keys. One that has them and isn't chosen always has the focus ring.
 - Undo brings back stations and their pins, and leaves the season and the range alone. Borrowing a plan switches to its season.
 - A marker is wholly in view when its focus ring is. The map never pans past its own edge, so a station right beside that edge can still have its ring cut. A click or a tap doesn't pan the map.
@@ -96,7 +92,7 @@ Decided here:
 
 The proofs are about the rules behind the page, whose files are named in brackets. They share three gaps:
 
-- That the pointer, the keys and the buttons apply a rule to the right station and the current plan is only tested. With two tabs open, they can pick the wrong station: see REVIEWS.md.
+- That the pointer, the keys and the buttons apply a rule to the right station and the current plan is only tested.
 - What the page draws and writes from a rule's answer is only tested. That includes names, letters, commas and rounding to the foot.
 - No proof says that the code never panics.
 
@@ -114,6 +110,7 @@ The proofs are about the rules behind the page, whose files are named in bracket
 | **Changes** (plan). A station can be added exactly where there's open ground 25 ft from the others, while a letter is free. It joins the loop where it adds the least walking. An unpinned station can be moved to any such place. Adding, moving and removing keep the season, the range, and the other stations' places and order. A change that's refused changes nothing. | Measuring the walk, and which letter a new station gets. |
 | **Pins** (plan, survey). A plan has at most five, and pinning is refused exactly when it would make a sixth. Adding, moving, retyping, removing, relettering, clearing and borrowing each keep every pinned station in its place, with its letter and its pin. Clearing keeps no other station. Pinning moves no station. Pins and "Stay on the parcel" never change which corners are covered, or whether the loop is closed. | That Undo, Redo, a drag and another tab don't move a pinned station. |
 | **Relettering** (plan, survey). The station that it starts from comes first, as A, and the rest follow in the loop's direction, with no gaps in their letters. No station is moved, added or removed, and each keeps its neighbors. The settings, the covered corners and whether the loop is closed all stay the same. It's refused exactly when a pinned station would get another letter, and then nothing changes. | Which pins a refusal names. |
+| **A missed save** (plan). Given the plan that a tab showed and the newest one, the station that's found is the one that stands exactly where the shown one did. None is found only if none stands there. | That everything done to a station goes by that answer, and what the tab does if there's none. Following the choice and the keys. |
 | **Typing** (words/typed). An accepted position never leaves the station anywhere but at the numbers that were read. A refused one changes nothing. | Reading the numbers, accepting a good position, and giving the right reason. That the station stays in the plan, and the unpinned others stay put. |
 
 ## What's checked on every call
@@ -131,11 +128,12 @@ The page tests these answers as it runs, and it's proved that one which fails is
 - What the page draws, and that each view is given the current plan. For generated plans, every line, strike and unseen corner is read back from the map and the insets, along with the field book's findings and the headline's numbers.
 - That each obstacle is drawn just where it blocks, on the map and the insets, and the road just where the search avoids it.
 - The notes, the count of those left off the map, the distances and the bearings.
-- Dragging, touch, the keys, Undo, saving, and panning to a marker.
+- Dragging, touch, the keys, Undo, saving, and panning to a marker. That includes rules 9 and 10, which are tried on drawn presses and steps.
+- What Pin and Unpin leave in the position's fields, against a plain model.
 - That a tab builds on another's save even if it missed it, and that another tab ends a drag or Undo only by changing the stations.
 - That the search finds a plan at every stop of the slider, on the parcel or not, and for a sample of pins. With no pins and the checkbox off, all 162 plans are the ones from before there were pins.
 - The added stations' letters, what's said when there's no plan, and that the search starts over when it should.
-- That the same station stays chosen when its letter changes, and that a tab which missed only a relettering acts on the station that it shows. The tests miss two cases that go wrong, which are in REVIEWS.md.
+- That the choice and the keys stay with their stations when the letters change. site/test/background_tab.mjs tries that with a tab that's really in the background. A missed save is only simulated, and so is touch.
 - That Undo, Redo and Clear all leave "Stay on the parcel" alone. Nothing checks that adding or removing a station does.
 - That a plan from before there were pins still opens.
 - That the place names are drawn over the lines.
@@ -147,6 +145,6 @@ Nothing checks colors or opacity, the names' halos, the browser's print dialog, 
 
 ## The code
 
-In site/src, rules/ has the geometry, the farm, the plan and the search, and words/ turns their findings into sentences. Neither has vars or views. desk.stet holds the plan, and hand.stet the station that's being dragged. map/, panel/ and field_book.stet draw them, and map/viewport.stet holds the zoom.
+In site/src, rules/ has the geometry, the farm, the plan and the search, and words/ turns their findings into sentences. Neither has vars or views. desk.stet holds the plan, and hand.stet the station that's being dragged. keys.stet moves the focus between stations. map/, panel/ and field_book.stet draw them, and map/viewport.stet holds the zoom.
 
 The page uses Stet's look, icons, toasts, shortcuts, data_table, zoomable, gestures and undo. It leaves out tooltips, since the notes have to show without a hover, and the shortcuts' palette and help sheet, since there are only two commands.

@@ -1,5 +1,7 @@
 # Reviews
 
+The four bugs below have since been fixed, and so has the click that slips. The owner has settled the other points, which stay as they are. README.md has today's rules.
+
 ## 2027-01-08, of commit 1820740
 
 Two bugs, both where relettering meets a second tab. Places are given as northing, then easting. Each case starts from the first plan, in winter at 400 ft.
