@@ -74,7 +74,7 @@ Decided here:
 - Add's 3 ft binds only the button. A click, a drag or a typed position can put a station closer.
 - The same station stays chosen when Undo, Redo or another tab changes its letter. If it has left its place and the letters have changed too, it loses the choice and the keys.
 - Hearing that another tab has changed the stations calls off a drag. If the tab missed that save, the drag is set down by the rule for a missed save. Choosing a station with Enter or Space doesn't make a tab catch up, but whatever she then does to it will.
-- A right click doesn't give a station the keys. One that has them and isn't chosen always has the focus ring.
+- A right click doesn't give a station the keys. One that has them and isn't chosen always has the focus ring. One that a finger has pressed may have it too.
 - Undo brings back stations and their pins, and leaves the season and the range alone. Borrowing a plan switches to its season.
 - A marker is wholly in view when its focus ring is. The map never pans past its own edge, so a station right beside that edge can still have its ring cut. A click or a tap doesn't pan the map.
 - The printout has the whole map, without the screen's zoom or shading.
