@@ -79,6 +79,11 @@ pub fn type_position(tab: BrowserTab, name: Str, northing: Str, easting: Str) {
   tab.click("Move {name}")
 }
 
+pub fn position_on(tab: BrowserTab) -> Text { "{tab.value("Northing")}; {tab.value("Easting")}" }
+
+// Why the position in the fields was refused, or nothing.
+pub fn reason_on(tab: BrowserTab) -> Text { text_of(tab, "form [role=alert]") }
+
 pub fn pin(tab: BrowserTab, name: Str) {
   tab.press_in("Station {name}", "enter")
   tab.click("Pin {name} as a control point")

@@ -1,8 +1,8 @@
 // Pinning a station, and everything that then has to leave it alone.
 import test_tabs { becomes_true, css, open_tab }
 import ./helpers {
-  click_map, draft, drag, open_page, open_plan, pin, point, start_drag, station_rows, stations_on,
-  text_of, type_position,
+  click_map, draft, drag, open_page, open_plan, pin, point, reason_on, start_drag, station_rows,
+  stations_on, text_of, type_position,
 }
 import ./rules/geometry { Point }
 
@@ -59,7 +59,7 @@ test "a pinned station can't be retyped until it's unpinned" {
   pin(tab, "A")
   tab.type("Northing", each("4,800", "nonsense"))
   tab.click("Move A")
-  expect stations_on(tab) == draft and text_of(tab, "form [role=alert]") == unpin_first
+  expect stations_on(tab) == draft and reason_on(tab) == unpin_first
   tab.click("Unpin A")
   type_position(tab, "A", "4,800", "5,280")
   expect stations_on(tab)[0] == "A 410 330"

@@ -1,8 +1,8 @@
 // Relettering the stations in walking order.
 import test_tabs { BrowserTab, css, open_tab }
 import ./helpers {
-  click_map, draft, open_page, pin, point, reletter, season_switch, start_drag, station_rows,
-  stations_on, text_of, type_position,
+  click_map, draft, open_page, pin, point, reason_on, reletter, season_switch, start_drag,
+  station_rows, stations_on, text_of, type_position,
 }
 
 with test_tabs
@@ -137,9 +137,9 @@ test "a refused position's reason never names a station by its old letter" {
   tab = open_tab("/")
   tab.press_in("Station B", "delete")
   type_position(tab, "A", "4,735", "5,790")
-  expect text_of(tab, "form [role=alert]") == "That’s less than 25 ft from station C."
+  expect reason_on(tab) == "That’s less than 25 ft from station C."
   tab.click("Reletter from A")
-  expect text_of(tab, "form [role=alert]") == "" and tab.value("Northing") == "4,810"
+  expect reason_on(tab) == "" and tab.value("Northing") == "4,810"
 }
 
 test "relettering that would change a pin's letter is refused, and names the pins" {

@@ -2,12 +2,11 @@ import random
 import test_tabs { BrowserTab, css, open_tab }
 import ../rules/geometry { Point }
 import ../helpers {
-  draft, miss, open_page, pin, start_drag, station_rows, stations_on, text_of, type_position,
+  draft, miss, open_page, pin, position_on, reason_on, start_drag, station_rows, stations_on,
+  type_position,
 }
 
 with test_tabs
-
-fn position_on(tab: BrowserTab) -> Text { "{tab.value("Northing")}; {tab.value("Easting")}" }
 
 test "a typed position moves the station, as one step to undo" {
   tab = open_tab("/")
@@ -38,7 +37,7 @@ test "a position that won't do is refused with the reason, and the station stays
     ("4,800", "east", "The easting has to be a whole number of feet, such as 4,800."),
   ] {
     type_position(tab, "A", northing, easting)
-    expect text_of(tab, "form [role=alert]") == reason
+    expect reason_on(tab) == reason
     expect stations_on(tab) == draft and tab.is_disabled("Undo")
   }
 
@@ -65,8 +64,6 @@ test "the keys in a field don't nudge or remove the station" {
 }
 
 const not_whole = "The northing has to be a whole number of feet, such as 4,800."
-
-fn reason_on(tab: BrowserTab) -> Text { text_of(tab, "form [role=alert]") }
 
 test "Unpin keeps a typed position, and Pin keeps a refused one with its reason" {
   tab = open_tab("/")
