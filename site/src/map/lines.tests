@@ -6,7 +6,8 @@ import test_tabs { BrowserTab, css, open_blank_tab, open_tab }
 import ../helpers { text_of }
 import ../rules/farm { Corner }
 import ../rules/geometry { Line }
-import ../rules/plan { Plan, Station }
+import ../rules/plan { Station }
+import ../rules/scatter { scattered_plan }
 import ../rules/sight { Conditions, Season }
 
 fn is_clear(line: Line, conditions: Conditions) -> Bool {
@@ -91,12 +92,9 @@ fn expect_entries(tab: BrowserTab, stations: [Station], conditions: Conditions) 
 test "the page shows the true lines of any plan" (seed: u16, conditions: Conditions)
     with test_tabs {
   set_time_limit(600s)
-  var scattered = Plan(conditions), chance = random.new(seed)
+  var chance = random.new(seed)
   size = 1 + chance.below(7)
-  while scattered.stations.size < size {
-    _ = scattered.add(Point(chance.below(1200), chance.below(800))) catch _ { continue }
-  }
-
+  scattered = scattered_plan(conditions, size, edit chance)
   tab = open_blank_tab()
   tab.store(:local, "plan", json.encode(scattered))
   tab.visit("/")

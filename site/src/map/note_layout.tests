@@ -1,16 +1,13 @@
 import random
-import ../rules/plan { Plan }
+import ../rules/scatter { scattered_plan }
 import ../rules/sight { Conditions }
 
 test "notes stay on the map, and off each other and the stations" (
   seed: u16,
   conditions: Conditions,
 ) {
-  var scattered = Plan(conditions), chance = random.new(seed)
-  for _ in 0..=seed % 9 {
-    _ = scattered.add(Point(chance.below(1200), chance.below(800))) catch _ { continue }
-  }
-
+  var chance = random.new(seed)
+  scattered = scattered_plan(conditions, seed % 10, edit chance)
   survey = Survey(scattered.stations, conditions)
   areas = lay_out(notes.notes_on(survey, survey.in_season(:summer)), survey).map(it => it.area)
   for i, area in areas {

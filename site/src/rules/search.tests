@@ -1,5 +1,6 @@
 import random
 import ./clearance { gap_between }
+import ./scatter { scattered_plan }
 import ./sight { Conditions, Range }
 
 // The smaller angle between the two legs at each station, in degrees.
@@ -149,13 +150,14 @@ test "scattered pins get a plan, if they have 3 ft to spare" {
   var chance = random.new(1)
   for round in 0..40 {
     (season, range) = (Season.all[round % 2], 200 + 10 * chance.below(1 + 2 * round))
-    var scattered = Plan(Conditions { season, range })
-    while scattered.stations.size <= round % 5 {
-      at = Point(chance.below(1200), chance.below(800))
-      if not leaves_room(farm.obstacles, season, Line(at, at)) { continue }
-      scattered.set_pinned(scattered.add(at), true) catch _ { continue }
-    }
+    var scattered = scattered_plan(
+      Conditions { season, range },
+      1 + round % 5,
+      edit chance,
+      only_where: at => leaves_room(farm.obstacles, season, Line(at, at)),
+    )
 
+    for letter in 0..scattered.stations.size { scattered.set_pinned(letter, true) }
     _ = suggested(season, range, pins: scattered.terms().pins)
   }
 }

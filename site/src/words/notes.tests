@@ -1,16 +1,13 @@
 import random
-import ../rules/plan { Plan }
+import ../rules/scatter { scattered_plan }
 import ../rules/sight { Conditions }
 
 test "a blocked leg's note gives the distance to its strike, rounded up" (
   seed: u16,
   conditions: Conditions,
 ) {
-  var scattered = Plan(conditions), chance = random.new(seed)
-  for _ in 0..8 {
-    _ = scattered.add(Point(chance.below(1200), chance.below(800))) catch _ { continue }
-  }
-
+  var chance = random.new(seed)
+  scattered = scattered_plan(conditions, 8, edit chance)
   for leg in Survey(scattered.stations, conditions).legs {
     :blocked(strike) = leg.shot.sight else continue
     (part, whole) = (i128(strike.share.part), i128(strike.share.whole))
