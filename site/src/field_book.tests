@@ -1,18 +1,16 @@
 import test_tabs { BoundingBox, BrowserTab, css, open_tab, wait }
-import ./helpers { drag, open_page, open_plan, season_switch, stations_on, text_of }
+import ./helpers {
+  drag, open_page, open_plan, rows_of, season_switch, station_rows, stations_on, text_of,
+}
 import ./rules/geometry { Point }
 
 with test_tabs
-
-fn rows_of(tab: BrowserTab, name: Str, width: Int) -> List<Text> {
-  tab.texts(css(".{name} tbody td")).chunks(width).map(cells => cells.join(" | "))
-}
 
 test "the field book says where each station is, in either season, and follows a nudge" {
   tab = open_tab("/")
   if each(false, true) { tab.click(season_switch) }
   expect text_of(tab, ".stations th") == "Station | Northing | Easting | Note"
-  expect rows_of(tab, "stations", 4) == [
+  expect station_rows(tab) == [
     "A | 4,810 | 5,280 | ",
     "B | 4,895 | 5,530 | ",
     "C | 4,735 | 5,800 | ",
@@ -20,7 +18,7 @@ test "the field book says where each station is, in either season, and follows a
     "E | 4,475 | 5,415 | ",
   ]
   tab.press_in("Station A", "up")
-  expect rows_of(tab, "stations", 4)[0] == "A | 4,820 | 5,280 | "
+  expect station_rows(tab)[0] == "A | 4,820 | 5,280 | "
 }
 
 test "the field book says where each corner is, in either season" {
@@ -41,9 +39,9 @@ test "the field book says where each corner is, in either season" {
 
 test "a station on the boundary line is on the parcel, and a foot beyond it isn't" {
   tab = open_plan([Point(345, 110)], 1440)
-  expect rows_of(tab, "stations", 4) == ["A | 5,020 | 5,215 | "]
+  expect station_rows(tab) == ["A | 5,020 | 5,215 | "]
   tab.press_in("Station A", "shift+up")
-  expect rows_of(tab, "stations", 4) == ["A | 5,021 | 5,215 | Off the parcel"]
+  expect station_rows(tab) == ["A | 5,021 | 5,215 | Off the parcel"]
 }
 
 // Turns each of the book's stations back into a place on the map, where corner 1 is at 130, 130.

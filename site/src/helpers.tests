@@ -1,12 +1,13 @@
 // Helpers that work the page and read it back. The figures that the page tests expect were worked
 // out apart from this program, by crossing each line with each edge of each footprint.
 import json
-import test_tabs { BrowserTab, css, open_blank_tab, open_tab }
+import test_tabs { BrowserTab, becomes_true, css, open_blank_tab, open_tab }
 import ./rules/geometry { Point }
 import ./rules/plan { Plan }
 import ./rules/sight { Conditions }
 
 pub const season_switch = "Summer, leaves on"
+pub const unpin_first = "That station is pinned. Unpin it first."
 
 pub fn text_of(tab: BrowserTab, selector: Str) -> Text { tab.texts(css(selector)).join(" | ") }
 
@@ -22,6 +23,9 @@ pub fn points_at(tab: BrowserTab, title: Str, x: Int, y: Int) -> Bool {
   (tip_x - x).pow(2) + (tip_y - y).pow(2) <= 23 * 23
 }
 
+// The selector of a station's marker.
+pub fn marker_of(name: Str) -> Text { "#station-{name[0] - 'A'}" }
+
 // Where something is on the map, such as "410 320".
 pub fn place_of(tab: BrowserTab, selector: Str) -> Text {
   transform = tab.attribute(css("#map {selector}"), "transform") else panic("it has no place")
@@ -30,12 +34,12 @@ pub fn place_of(tab: BrowserTab, selector: Str) -> Text {
 
 // Each station's letter and place, in the order of the loop.
 pub fn stations_on(tab: BrowserTab) -> List<Text> {
-  tab.texts(css(".station")).map(name => "{name} {place_of(tab, "#station-{name[0] - 'A'}")}")
+  tab.texts(css(".station")).map(name => "{name} {place_of(tab, marker_of(name))}")
 }
 
 // The places of the stations that match, such as "410 320".
 pub fn places_of(tab: BrowserTab, selector: Str) -> List<Text> {
-  tab.texts(css(".station{selector}")).map(name => place_of(tab, "#station-{name[0] - 'A'}"))
+  tab.texts(css(".station{selector}")).map(name => place_of(tab, marker_of(name)))
 }
 
 pub const draft: List<Text> = ["A 410 320", "B 660 235", "C 930 395", "D 810 670", "E 545 655"]
@@ -53,6 +57,11 @@ pub fn click_map(tab: BrowserTab, x: Int, y: Int) {
   point(tab, x, y)
   tab.pointer_down()
   tab.pointer_up()
+}
+
+pub fn tap_map(tab: BrowserTab, x: Int, y: Int) {
+  tab.finger_down(css("#map"), F64(x), F64(y))
+  tab.finger_up()
 }
 
 pub fn start_drag(tab: BrowserTab, from: (Int, Int), to: (Int, Int)) {
@@ -94,9 +103,17 @@ pub fn reletter(tab: BrowserTab, name: Str) {
   tab.click("Reletter from {name}")
 }
 
-// The field book's rows for the stations, such as "A | 4,810 | 5,280 | Control point".
-pub fn station_rows(tab: BrowserTab) -> List<Text> {
-  tab.texts(css(".stations tbody td")).chunks(4).map(cells => cells.join(" | "))
+// The rows of one of the field book's tables, such as "legs".
+pub fn rows_of(tab: BrowserTab, name: Str, width: Int) -> List<Text> {
+  tab.texts(css(".{name} tbody td")).chunks(width).map(cells => cells.join(" | "))
+}
+
+// A row reads "A | 4,810 | 5,280 | Control point".
+pub fn station_rows(tab: BrowserTab) -> List<Text> { rows_of(tab, "stations", 4) }
+
+// Fails unless the search answers, with this on the page.
+pub fn wait_for_search(tab: BrowserTab, shows: Str = "Use winter plan") {
+  expect becomes_true(10s, () => tab.is_visible(shows))
 }
 
 pub fn open_plan(points: [Point], width: Int) -> BrowserTab {

@@ -2,7 +2,8 @@
 import random
 import test_tabs { BrowserTab, css, open_tab, wait }
 import ./helpers {
-  click_map, draft, drag, finger_drag, open_page, places_of, point, reletter, stations_on, text_of,
+  click_map, draft, drag, finger_drag, open_page, places_of, point, reletter, stations_on, tap_map,
+  text_of,
 }
 
 with test_tabs
@@ -50,10 +51,7 @@ fn coordinates(place: Str) -> (Int, Int) {
 fn take_step(tab: BrowserTab, step: Step, at: (Int, Int)) {
   match step {
     :click_station => click_map(tab, at.0, at.1)
-    :tap_station => {
-      tab.finger_down(css("#map"), F64(at.0), F64(at.1))
-      tab.finger_up()
-    }
+    :tap_station => tap_map(tab, at.0, at.1)
     :drag_by_mouse => drag(tab, at, (at.0 - 20, at.1))
     :drag_by_finger => finger_drag(tab, at, (at.0 + 30, at.1))
     :right_click => {

@@ -4,7 +4,7 @@ import random
 import test_tabs { BrowserTab, css, open_tab }
 import ./helpers {
   click_map, drag, finger_drag, miss, open_page, places_of, saved_plan, season_switch, start_drag,
-  station_rows, stations_on, text_of,
+  station_rows, stations_on, tap_map, text_of,
 }
 import ./rules/geometry { Point }
 import ./rules/plan { Plan }
@@ -89,10 +89,7 @@ type Deed =
 fn do_to_b(tab: BrowserTab, deed: Deed) {
   match deed {
     :click => click_map(tab, 660, 235)
-    :tap => {
-      tab.finger_down(css("#map"), 660.0, 235.0)
-      tab.finger_up()
-    }
+    :tap => tap_map(tab, 660, 235)
     :drag_by_mouse => drag(tab, (660, 235), (660, 225))
     :drag_by_finger => finger_drag(tab, (660, 235), (660, 225))
     :finish_drag => tab.pointer_up()

@@ -1,14 +1,12 @@
 // Pinning a station, and everything that then has to leave it alone.
-import test_tabs { becomes_true, css, open_tab }
+import test_tabs { css, open_tab }
 import ./helpers {
   click_map, draft, drag, open_page, open_plan, pin, point, reason_on, start_drag, station_rows,
-  stations_on, text_of, type_position,
+  stations_on, text_of, type_position, unpin_first, wait_for_search,
 }
 import ./rules/geometry { Point }
 
 with test_tabs
-
-const unpin_first = "That station is pinned. Unpin it first."
 
 test "a pinned station is a triangle and a control point, and is read out as pinned" {
   tab = open_tab("/")
@@ -87,7 +85,7 @@ test "pins outlast a borrowed plan, Clear all and a reload" {
   tab = open_tab("/")
   for name in ["A", "D"] { pin(tab, name) }
   pins: List<Text> = ["A | 4,810 | 5,280 | Control point", "D | 4,460 | 5,680 | Control point"]
-  expect becomes_true(10s, () => tab.is_visible("5 in winter and 6 in summer"))
+  wait_for_search(tab, shows: "5 in winter and 6 in summer")
   tab.click("Use summer plan")
   expect text_of(tab, "h1") == "Every corner is seen in summer, from 6 setups"
   expect station_rows(tab).filter(it => it.contains("Control")).sorted() == pins
@@ -102,7 +100,7 @@ test "pins outlast a borrowed plan, Clear all and a reload" {
 test "a sixth pin is refused, and isn't a step to undo" {
   tab = open_tab("/")
   for name in ["A", "B", "C", "D", "E"] { pin(tab, name) }
-  expect becomes_true(10s, () => tab.is_visible("6 in winter and 7 in summer"))
+  wait_for_search(tab, shows: "6 in winter and 7 in summer")
   tab.click("Add")
   pin(tab, "F")
   expect tab.has_text(css(".toast"), "A plan can have 5 pinned stations.")

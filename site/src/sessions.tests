@@ -2,7 +2,7 @@
 import test_tabs { css, open_tab }
 import ./helpers {
   click_map, draft, open_page, pin, position_on, reason_on, reletter, station_rows, stations_on,
-  text_of, type_position,
+  text_of, type_position, unpin_first,
 }
 
 with test_tabs
@@ -32,7 +32,7 @@ test "the fields treat a pin that Undo or Redo changes as they do the button's" 
   tab.type("Northing", "4800")
   tab.type("Easting", "5300")
   tab.click("Move A")
-  expect reason_on(tab) == "That station is pinned. Unpin it first."
+  expect reason_on(tab) == unpin_first
   tab.click("Undo")
   expect tab.is_visible("Station A") and position_on(tab) == "4800; 5300" and reason_on(tab) == ""
   tab.click("Redo")

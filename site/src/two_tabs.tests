@@ -1,9 +1,9 @@
 // Each thing that can be done to a plan, while another tab has it open too.
 import json
-import test_tabs { BrowserTab, becomes_true, css, open_tab }
+import test_tabs { BrowserTab, css, open_tab }
 import ./helpers {
-  click_map, draft, drag, open_page, season_switch, start_drag, stations_on, pin, station_rows,
-  reletter, text_of, type_position,
+  click_map, draft, drag, open_page, pin, reletter, season_switch, start_drag, station_rows,
+  stations_on, text_of, type_position, wait_for_search,
 }
 import ./rules/geometry { Point }
 import ./rules/plan { Plan }
@@ -43,7 +43,7 @@ fn take_step(tab: BrowserTab, step: Step, name: Str = "B") {
     :remove => tab.press_in("Station {name}", "delete")
     :clear => tab.click("Clear all")
     :borrow => {
-      expect becomes_true(10s, () => tab.is_visible("Use winter plan"))
+      wait_for_search(tab)
       tab.click("Use winter plan")
     }
     :undo => tab.press("ctrl+z")
@@ -142,7 +142,7 @@ test "a tab that missed another's pin can't move, rename or remove that station"
 test "when another tab moves a pin, the old suggestions go and the new ones have it" {
   tab = open_tab("/")
   pin(tab, "A")
-  expect becomes_true(10s, () => tab.is_visible("Use winter plan"))
+  wait_for_search(tab)
   stored = tab.stored(:local, "plan") else panic("the pin was saved")
   is_heard = each(false, true)
   tab.store(:local, "plan", stored.replace(`"y":320`, `"y":330`), is_heard: is_heard)

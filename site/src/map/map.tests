@@ -1,5 +1,5 @@
 import test_tabs { BoundingBox, BrowserTab, css, wait }
-import ../helpers { click_map, miss, open_page, stations_on }
+import ../helpers { click_map, miss, open_page, stations_on, tap_map }
 
 with test_tabs
 
@@ -117,13 +117,7 @@ test "a mouse or a finger at the frame's edge doesn't shift the map, even after 
   // The frame's top edge is now at 200, and cuts through station B.
   before = box_of(tab, "#map")
   x = each(660, 560)
-  if each(false, true) {
-    tab.finger_down(css("#map"), F64(x), 202.0)
-    tab.finger_up()
-  } else {
-    click_map(tab, x, 202)
-  }
-
+  if each(false, true) { tap_map(tab, x, 202) } else { click_map(tab, x, 202) }
   wait(1s)
   expect tab.is_focused(if x == 660 { "Station B" } else { "Station F" })
   expect box_of(tab, "#map") == before

@@ -1,7 +1,8 @@
 import random
 import test_tabs { BrowserTab, css, wait }
 import ../helpers {
-  click_map, draft, open_page, pin, point, start_drag, station_rows, stations_on, text_of,
+  click_map, draft, marker_of, open_page, pin, point, start_drag, station_rows, stations_on,
+  tap_map, text_of,
 }
 
 with test_tabs
@@ -34,8 +35,7 @@ test "two fingers at once never add a station, wherever they land, and one then 
     }
   }
 
-  tab.finger_down(map, 330.0, 440.0)
-  tab.finger_up()
+  tap_map(tab, 330, 440)
   expect stations_on(tab) == draft + ["F 330 440"]
 }
 
@@ -49,8 +49,7 @@ test "the arrow keys nudge a station that a click has just added" {
 // Presses a station, and goes to each of these offsets in pixels before letting go.
 fn press_and_slip(tab: BrowserTab, name: Str, offsets: [(Int, Int)], by_finger: Bool) {
   frame = css(".frame")
-  (origin, ring) =
-    (tab.bounding_box(frame), tab.bounding_box(css("#station-{name[0] - 'A'} .ring")))
+  (origin, ring) = (tab.bounding_box(frame), tab.bounding_box(css("{marker_of(name)} .ring")))
 
   // The press is on a whole pixel of the window, so that the offsets are exact.
   x = (ring.x + ring.width / 2.0).round() - origin.x

@@ -3,7 +3,7 @@ import test_tabs { BrowserTab, css, open_tab }
 import ../rules/geometry { Point }
 import ../helpers {
   draft, miss, open_page, pin, position_on, reason_on, start_drag, station_rows, stations_on,
-  type_position,
+  type_position, unpin_first,
 }
 
 with test_tabs
@@ -82,8 +82,6 @@ test "Unpin keeps a typed position, and Pin keeps a refused one with its reason"
   expect position_on(tab) == "48,00; 5,300" and reason_on(tab) == not_whole
   expect station_rows(tab)[0] == "A | 4,800 | 5,300 | Control point"
 }
-
-const unpin_first = "That station is pinned. Unpin it first."
 
 type Step = type_good | type_bad | move | switch_pin
 

@@ -14,7 +14,9 @@ pub fn scattered_plan(
   var scattered = Plan(conditions)
   while scattered.stations.size < size {
     at = Point(chance.below(1200), chance.below(800))
-    if only_where(at) { _ = scattered.add(at) catch _ { continue } }
+    if only_where(at) {
+      _ = scattered.add(at) catch _ { continue }
+    }
   }
 
   scattered
