@@ -2,9 +2,9 @@
 import random
 import test_tabs { BrowserTab, css, open_tab, wait }
 import ./helpers {
-  click_map, draft, drag, finger_drag, open_page, places_of, point, reletter, stations_on, tap_map,
-  text_of,
+  click_map, draft, drag, finger_drag, open_page, places_of, reletter, stations_on, text_of,
 }
+import ./steps { Step, take_step }
 
 with test_tabs
 
@@ -29,52 +29,17 @@ test "Undo leaves the keys on a station that was reached by Tab and isn't chosen
   expect text_of(tab, ".chosen") == "B"
 }
 
-type Step =
-  | click_station
-  | tap_station
-  | drag_by_mouse
-  | drag_by_finger
-  | right_click
-  | tab_back
-  | escape
-  | tap_add
-  | tap_corner
-  | nudge
-  | delete
-
-fn coordinates(place: Str) -> (Int, Int) {
-  [x, y] = place.split(' ').list().filter_map(it => it.to_int()) else panic("it's not a place")
-  (x, y)
-}
-
-// `at` is the place of the station to press, if the step presses one.
-fn take_step(tab: BrowserTab, step: Step, at: (Int, Int)) {
-  match step {
-    :click_station => click_map(tab, at.0, at.1)
-    :tap_station => tap_map(tab, at.0, at.1)
-    :drag_by_mouse => drag(tab, at, (at.0 - 20, at.1))
-    :drag_by_finger => finger_drag(tab, at, (at.0 + 30, at.1))
-    :right_click => {
-      point(tab, at.0, at.1)
-      tab.right_click(css("#map"))
-    }
-    :tab_back => tab.press("shift+tab")
-    :escape => tab.press("escape")
-    :tap_add => tab.tap("Add")
-    :tap_corner => tab.tap("Corner 1")
-    :nudge => tab.press("up")
-    :delete => tab.press("delete")
-  }
-}
-
 test "whatever came before, the keys are on the station that was pressed, or on one that's marked" {
   set_time_limit(300s)
   tab = open_page()
-  var chance = random.new(each(0..6)), steps = Step.all.map(it => it) + Step.all.map(it => it)
-  chance.shuffle(edit steps)
-  for step in steps {
+  tried = Step.all.filter(it => it.tries_keys)
+  var chance = random.new(each(0..6)), shuffled = tried + tried
+  chance.shuffle(edit shuffled)
+  for step in shuffled {
     (before, marked) = (places_of(tab, ""), places_of(tab, ":is(.chosen, :focus-visible)"))
-    take_step(tab, step, coordinates(chance.choice(before) else panic("only two are removed")))
+
+    // The browser would take a much shorter drag by a finger for a tap, and move the focus itself.
+    take_step(tab, step, name: any_name(tab, edit chance), drag_feet: 30)
     match step {
       :click_station | :tap_station | :drag_by_mouse | :drag_by_finger => {
         expect tab.count(css(".station.chosen:focus")) == 1

@@ -3,11 +3,12 @@ import json
 import random
 import test_tabs { BrowserTab, css, open_tab }
 import ./helpers {
-  click_map, drag, finger_drag, miss, open_page, places_of, saved_plan, season_switch, start_drag,
-  station_rows, stations_on, tap_map, text_of,
+  click_map, miss, open_page, places_of, saved_plan, season_switch, start_drag, station_rows,
+  stations_on, text_of,
 }
 import ./rules/geometry { Point }
 import ./rules/plan { Plan }
+import ./steps { Step, take_step }
 
 with test_tabs
 
@@ -73,42 +74,12 @@ fn befall(edit theirs: Plan, fate: Fate, edit chance: random.Rng, is_relettered:
   if is_relettered { theirs.reletter(first.letter) }
 }
 
-type Deed =
-  | click
-  | tap
-  | drag_by_mouse
-  | drag_by_finger
-  | finish_drag
-  | nudge
-  | delete
-  | remove
-  | retype
-  | pin
-  | reletter
-
-fn do_to_b(tab: BrowserTab, deed: Deed) {
-  match deed {
-    :click => click_map(tab, 660, 235)
-    :tap => tap_map(tab, 660, 235)
-    :drag_by_mouse => drag(tab, (660, 235), (660, 225))
-    :drag_by_finger => finger_drag(tab, (660, 235), (660, 225))
-    :finish_drag => tab.pointer_up()
-    :nudge => tab.press("up")
-    :delete => tab.press("delete")
-    :remove => tab.click("Remove B")
-    :retype => {
-      tab.type("Northing", "4,905")
-      tab.click("Move B")
-    }
-    :pin => tab.click("Pin B as a control point")
-    :reletter => tab.click("Reletter from B")
-  }
-}
-
 test "anything done to a station applies to the one that now stands where it was shown, or to none" {
   set_time_limit(300s)
-  (tab, deed) = (open_page(), each(Deed.all))
-  var chance = random.new(Int(deed))
+  deeds = Step.all.filter(it => it.is_on_station)
+  seed = each(0..deeds.size)
+  (tab, deed) = (open_page(), deeds[seed])
+  var chance = random.new(seed)
   click_map(tab, 660, 235)
   first_plan = json.encode(saved_plan(tab))
   for fate in Fate.all {
@@ -126,7 +97,7 @@ test "anything done to a station applies to the one that now stands where it was
       if standing is some(letter) {
         marked = ["660 235"]
         match deed {
-          :click | :tap => {}
+          :click_station | :tap_station => {}
           :drag_by_mouse | :drag_by_finger | :finish_drag | :nudge | :retype => {
             expected.move(letter, Point(660, 225))
             marked = ["660 225"]
@@ -137,10 +108,11 @@ test "anything done to a station applies to the one that now stands where it was
           }
           :pin => expected.set_pinned(letter, true)
           :reletter => expected.reletter(letter)
+          else => panic("{deed.name} isn't done to a station")
         }
       }
 
-      do_to_b(tab, deed)
+      take_step(tab, deed)
       expect saved_plan(tab) == expected
       expect stations_on(tab) == expected.stations.map(it => "{it.name()} {it.at.x} {it.at.y}")
       expect places_of(tab, ".chosen") == marked

@@ -2,59 +2,23 @@
 import json
 import test_tabs { BrowserTab, css, open_tab }
 import ./helpers {
-  click_map, draft, drag, open_page, pin, reletter, season_switch, start_drag, station_rows,
-  stations_on, text_of, type_position, wait_for_search,
+  draft, open_page, pin, reletter, season_switch, start_drag, station_rows, stations_on, text_of,
+  wait_for_search,
 }
 import ./rules/geometry { Point }
 import ./rules/plan { Plan }
 import ./rules/sight { Conditions }
+import ./steps { Step, aim_and_take_step }
 
 with test_tabs
 
-type Step =
-  | click_station
-  | drag_station
-  | nudge
-  | retype
-  | pin_station
-  | reletter_stations
-  | click_ground
-  | add
-  | remove
-  | clear
-  | borrow
-  | undo
-  | redo
-  | flip_season
-  | set_range
-  | tick_parcel
+const tried_steps: List<Step> = Step.all.filter(it => it.tries_tabs)
 
-// `name` is the letter that the tab shows for the station at 660, 235.
-fn take_step(tab: BrowserTab, step: Step, name: Str = "B") {
-  match step {
-    :click_station => click_map(tab, 660, 235)
-    :drag_station => drag(tab, (660, 235), (600, 200))
-    :nudge => tab.press_in("Station {name}", "left")
-    :retype => type_position(tab, name, "4,900", "5,500")
-    :pin_station => pin(tab, name_after(name))
-    :reletter_stations => reletter(tab, name_after(name))
-    :click_ground => click_map(tab, 330, 440)
-    :add => tab.click("Add")
-    :remove => tab.press_in("Station {name}", "delete")
-    :clear => tab.click("Clear all")
-    :borrow => {
-      wait_for_search(tab)
-      tab.click("Use winter plan")
-    }
-    :undo => tab.press("ctrl+z")
-    :redo => tab.press("ctrl+shift+z")
-    :flip_season => tab.click(season_switch)
-    :set_range => tab.type("Instrument range", "600")
-    :tick_parcel => tab.click("Stay on the parcel")
-  }
+// A pin or a relettering goes to the next station, so that it has to keep what became of this one.
+fn carry_out(tab: BrowserTab, step: Step, name: Str = "B") {
+  next_name = "{Char(name[0] + 1)}"
+  aim_and_take_step(tab, step, name: if step is :pin | :reletter { next_name } else { name })
 }
-
-fn name_after(name: Str) -> Text { "{Char(name[0] + 1)}" }
 
 // This tab has one step to undo, and one to redo.
 fn tab_in_use(browser: Str) -> BrowserTab {
@@ -67,14 +31,14 @@ fn tab_in_use(browser: Str) -> BrowserTab {
 
 test "a tab that missed another's save goes on to save just what it would have if it had heard" {
   set_time_limit(300s)
-  step = each(Step.all)
+  step = each(tried_steps)
   points = [Point(400, 450), Point(660, 235), Point(930, 395), Point(810, 670)]
   theirs = json.encode(Plan.through(points, Conditions { season: :winter, range: 400 }))
   (awake, frozen) = (tab_in_use("awake"), tab_in_use("frozen"))
   awake.store(:local, "plan", theirs)
   frozen.store(:local, "plan", theirs, is_heard: false)
   for next in [step, :undo] {
-    for tab in [awake, frozen] { take_step(tab, next) }
+    for tab in [awake, frozen] { carry_out(tab, next) }
     expect frozen.stored(:local, "plan") == awake.stored(:local, "plan")
     expect stations_on(frozen) == stations_on(awake)
   }
@@ -90,21 +54,21 @@ test "a cleared plan can still be brought back after another tab flips the seaso
 
 test "another tab's season or range changes nothing about what Undo and Redo bring back" {
   set_time_limit(300s)
-  step = each(Step.all)
+  step = each(tried_steps)
   (alone, shared) = (tab_in_use("alone"), tab_in_use("shared"))
   other = open_tab("/", browser: "shared")
   for i, next in [step, :undo, :undo, :redo] {
-    for tab in [alone, shared] { take_step(tab, next) }
-    take_step(other, if i == 1 { :set_range } else { :flip_season })
+    for tab in [alone, shared] { carry_out(tab, next) }
+    carry_out(other, if i == 1 { :set_range } else { :flip_season })
     expect stations_on(shared) == stations_on(alone)
   }
 }
 
 test "another tab's season or range doesn't move a station that's being dragged" {
   (tab, other) = (open_page(), open_page())
-  if each(false, true) { take_step(other, :nudge) }
+  if each(false, true) { carry_out(other, :nudge) }
   start_drag(tab, (410, 320), (330, 440))
-  take_step(other, each(Step.flip_season, Step.set_range))
+  carry_out(other, each(Step.flip_season, Step.set_range))
   tab.pointer_up()
   expect stations_on(tab)[0] == "A 330 440" and stations_on(other) == stations_on(tab)
 }
@@ -114,16 +78,16 @@ test "another tab takes away Undo exactly when it changes the stations" {
   other = tab_in_use("shared")
   tab = tab_in_use("shared")
   before = station_rows(tab)
-  take_step(other, each(Step.all))
+  carry_out(other, each(tried_steps))
   expect tab.is_disabled("Undo") == (station_rows(tab) != before)
 }
 
 test "another tab's move calls off a drag, even in a tab that has saved nothing" {
   (tab, other) = (open_page(), open_page())
   start_drag(tab, (660, 235), (600, 200))
-  take_step(other, :nudge)
+  carry_out(other, :nudge)
   tab.pointer_up()
-  expect stations_on(tab)[1] == "B 650 235"
+  expect stations_on(tab)[1] == "B 660 225"
 }
 
 test "a tab that missed another's pin can't move, rename or remove that station" {
@@ -132,8 +96,8 @@ test "a tab that missed another's pin can't move, rename or remove that station"
   var theirs = json.decode<Plan>(tab.stored(:local, "plan") else panic("the tab has saved"))
   theirs.set_pinned(1, true)
   tab.store(:local, "plan", json.encode(theirs), is_heard: false)
-  for step in [each(Step.all), :undo] {
-    take_step(tab, step)
+  for step in [each(tried_steps), :undo] {
+    carry_out(tab, step)
     saved = json.decode<Plan>(tab.stored(:local, "plan") else panic("the tab has saved"))
     expect saved.find(1) == theirs.find(1)
   }
@@ -152,7 +116,7 @@ test "when another tab moves a pin, the old suggestions go and the new ones have
   }
 
   expect stations_on(tab) == ["A 410 330"] + draft[1..] and not tab.is_visible("Use winter plan")
-  take_step(tab, :borrow)
+  carry_out(tab, :borrow)
   expect stations_on(tab).has("A 410 330") and tab.has_text(css("h1"), "Every corner is seen")
 }
 
@@ -173,11 +137,11 @@ test "a tab that missed another's relettering still acts on the station that it 
   awake.store(:local, "plan", json.encode(theirs))
   frozen.store(:local, "plan", json.encode(theirs), is_heard: false)
   step = each(
-    Step.drag_station, Step.nudge, Step.retype, Step.pin_station, Step.remove,
-    Step.reletter_stations, Step.flip_season,
+    Step.drag_by_mouse, Step.nudge, Step.retype, Step.pin, Step.delete, Step.reletter,
+    Step.flip_season,
   )
-  take_step(awake, step, name: "C")
-  take_step(frozen, step, name: "B")
+  carry_out(awake, step, name: "C")
+  carry_out(frozen, step, name: "B")
   expect frozen.stored(:local, "plan") == awake.stored(:local, "plan")
   expect text_of(frozen, ".station.chosen") == text_of(awake, ".station.chosen")
 }
