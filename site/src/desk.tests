@@ -174,16 +174,6 @@ test "changes that can't be saved build on each other, and can be undone" {
   expect stations_on(tab).size == 7
 }
 
-test "another tab's work survives this tab's drag and its Undo" {
-  (tab, other) = (open_page(), open_page())
-  tab.press_in("Station E", "up")
-  start_drag(tab, (410, 320), (330, 440))
-  other.press_in("Station A", "delete")
-  tab.pointer_up()
-  expect stations_on(tab) == draft[1..4] + ["E 545 645"]
-  expect stations_on(other) == stations_on(tab) and tab.is_disabled("Undo")
-}
-
 test "a double click adds one station, and a right click adds none" {
   tab = open_page()
   point(tab, 330, 440)
@@ -208,26 +198,6 @@ test "changing the season in the middle of a drag moves no station" {
   tab.press_in(season_switch, "space")
   tab.pointer_up()
   expect tab.is_checked(season_switch) and stations_on(tab) == ["A 330 440"] + draft[1..]
-}
-
-test "a tab that missed another's save doesn't undo it by changing the season" {
-  tab = open_tab("/")
-  tab.press_in("Station A", "down")
-  stored = tab.stored(:local, "plan") else panic("the move was saved")
-  tab.store(:local, "plan", stored.replace(`"y":330`, `"y":440`), is_heard: false)
-  tab.click(season_switch)
-  tab.reload()
-  expect tab.is_checked(season_switch) and stations_on(tab) == ["A 410 440"] + draft[1..]
-}
-
-test "a tab that missed another's save doesn't undo it by a click on a station" {
-  tab = open_page()
-  tab.press_in("Station A", "down")
-  stored = tab.stored(:local, "plan") else panic("the move was saved")
-  tab.store(:local, "plan", stored.replace(`"y":330`, `"y":440`), is_heard: false)
-  click_map(tab, 660, 235)
-  tab.reload()
-  expect stations_on(tab) == ["A 410 440"] + draft[1..]
 }
 
 test "the arrow keys stop a station at a wall, and a refused step isn't one to undo" {

@@ -129,9 +129,17 @@ pub fn saved_plan(tab: BrowserTab) -> Plan {
   json.try_decode<Plan>(tab.stored(:local, "plan") else "") else panic("the tab has saved")
 }
 
-// Saves a change as another tab would, while this one isn't listening.
-pub fn miss<E>(tab: BrowserTab, change: fn(edit Plan) fails E) fails E {
+// Saves a change as another tab would. This one hears of it or doesn't.
+pub fn save_elsewhere<E>(tab: BrowserTab, is_heard: Bool, change: fn(edit Plan) fails E) fails E {
   var theirs = saved_plan(tab)
   change(edit theirs)
-  tab.store(:local, "plan", json.encode(theirs), is_heard: false)
+  tab.store(:local, "plan", json.encode(theirs), is_heard: is_heard)
+}
+
+pub fn hear<E>(tab: BrowserTab, change: fn(edit Plan) fails E) fails E {
+  save_elsewhere(tab, true, change)
+}
+
+pub fn miss<E>(tab: BrowserTab, change: fn(edit Plan) fails E) fails E {
+  save_elsewhere(tab, false, change)
 }
