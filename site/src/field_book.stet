@@ -3,8 +3,8 @@ import icons { Icon }
 import extra/data_table { Column, column }
 import ./desk
 import ./words/entries {
-  CornerEntry, Finding, LegEntry, MonumentEntry, StationEntry, corner_entries, datum, leg_entries,
-  monument_entries, station_entries,
+  CornerEntry, Finding, LegEntry, MonumentEntry, Position, StationEntry, corner_entries, datum,
+  leg_entries, monument_entries, station_entries,
 }
 
 // One page has room for the longest loop.
@@ -69,14 +69,14 @@ view StationTable(rows: List<StationEntry>) {
     >
       view cell(row, field) {
         match field {
-          "position.northing" => "{row.position.northing.with_commas()}"
-          "position.easting" => "{row.position.easting.with_commas()}"
           "is_off_parcel" => {
             if row.is_control_point { <b>"Control point"</b> }
             if row.is_control_point and row.is_off_parcel { " · " }
             if row.is_off_parcel { <b>"Off the parcel"</b> }
           }
-          else => "{@table.cell_text(row, field)}"
+          else => <PositionOr field={field} position={row.position}>
+            "{@table.cell_text(row, field)}"
+          </PositionOr>
         }
       }
     </data_table.Table>
@@ -91,11 +91,9 @@ view CornerPositions(rows: List<MonumentEntry>) {
     <h3>"Where the corners are"</h3>
     <data_table.Table table={@table} label="Where the corners are" cards={false}>
       view cell(row, field) {
-        match field {
-          "position.northing" => "{row.position.northing.with_commas()}"
-          "position.easting" => "{row.position.easting.with_commas()}"
-          else => "{@table.cell_text(row, field)}"
-        }
+        <PositionOr field={field} position={row.position}>
+          "{@table.cell_text(row, field)}"
+        </PositionOr>
       }
     </data_table.Table>
   </div>
@@ -109,11 +107,9 @@ view CornerTable(rows: List<CornerEntry>) {
     <h3>"Boundary corners"</h3>
     <data_table.Table table={@table} label="Boundary corners" cards={false}>
       view cell(row, field) {
-        match field {
-          "winter.text" => <Found finding={row.winter}/>
-          "summer.text" => <Found finding={row.summer}/>
-          else => "{@table.cell_text(row, field)}"
-        }
+        <FindingOr field={field} winter={row.winter} summer={row.summer}>
+          "{@table.cell_text(row, field)}"
+        </FindingOr>
       }
     </data_table.Table>
   </div>
@@ -140,13 +136,31 @@ view LegTable(rows: List<LegEntry>) {
       view cell(row, field) {
         match field {
           "feet" => "{row.feet.with_commas()}"
-          "winter.text" => <Found finding={row.winter}/>
-          "summer.text" => <Found finding={row.summer}/>
-          else => "{@table.cell_text(row, field)}"
+          else => <FindingOr field={field} winter={row.winter} summer={row.summer}>
+            "{@table.cell_text(row, field)}"
+          </FindingOr>
         }
       }
     </data_table.Table>
   </div>
+}
+
+// A cell of `position_columns`, or else the children.
+view PositionOr(field: Str, position: Position, children: view()) {
+  match field {
+    "position.northing" => "{position.northing.with_commas()}"
+    "position.easting" => "{position.easting.with_commas()}"
+    else => children()
+  }
+}
+
+// A cell of `season_columns`, or else the children.
+view FindingOr(field: Str, winter: Finding, summer: Finding, children: view()) {
+  match field {
+    "winter.text" => <Found finding={winter}/>
+    "summer.text" => <Found finding={summer}/>
+    else => children()
+  }
 }
 
 view Found(finding: Finding) {
