@@ -82,18 +82,26 @@ test "the winter plan at 450 ft has no station on Tamarack Road" {
   expect not suggested(:winter, 450).stations.map(it => it.at).has(Point(600, 760))
 }
 
-test "with no pins, all 162 plans are the ones from before there were pins" {
-  set_time_limit(240s)
-  var checksum = 0
-  for range in sight.min_range..=sight.max_range by 10 {
-    for station in Season.all.flat_map(season => suggested(season, range).stations) {
-      for number in [Int(station.letter), station.at.x, station.at.y] {
-        checksum = (checksum * 1201 + number) % 1_000_000_007
-      }
+// Sums up every station's letter and place, so that a change to any plan shows.
+fn checksum(stations: [Station]) -> Int {
+  var sum = 0
+  for station in stations {
+    for number in [Int(station.letter), station.at.x, station.at.y] {
+      sum = (sum * 1201 + number) % 1_000_000_007
     }
   }
 
-  expect checksum == 847_044_827
+  sum
+}
+
+test "with no pins, all 162 plans are the ones from before there were pins" {
+  set_time_limit(240s)
+  var stations = List<Station>()
+  for range in sight.min_range..=sight.max_range by 10 {
+    for season in Season.all { stations += suggested(season, range).stations }
+  }
+
+  expect checksum(stations) == 847_044_827
 }
 
 fn pin(letter: plan.Letter, x: Int, y: Int) -> Station {
@@ -145,9 +153,9 @@ test "a pin gets a plan in a nook that the grid misses" {
   _ = suggested(:summer, each(200, 400, 800), pins: [nook], stays_on_parcel: true)
 }
 
-test "scattered pins get a plan, if they have 3 ft to spare" {
+test "scattered pins get a plan if they have 3 ft to spare, and it's the same one as ever" {
   set_time_limit(240s)
-  var chance = random.new(1)
+  var chance = random.new(1), stations = List<Station>()
   for round in 0..40 {
     (season, range) = (Season.all[round % 2], 200 + 10 * chance.below(1 + 2 * round))
     var scattered = scattered_plan(
@@ -158,15 +166,22 @@ test "scattered pins get a plan, if they have 3 ft to spare" {
     )
 
     for letter in 0..scattered.stations.size { scattered.set_pinned(letter, true) }
-    _ = suggested(season, range, pins: scattered.terms().pins)
+    stations += suggested(season, range, pins: scattered.terms().pins).stations
   }
+
+  expect checksum(stations) == 488_463_565
 }
 
-test "on the parcel, both seasons have a plan at every stop of the slider" {
+test "on the parcel, both seasons have a plan at every stop of the slider, the same one as ever" {
   set_time_limit(240s)
+  var stations = List<Station>()
   for range in sight.min_range..=sight.max_range by 10 {
-    for season in Season.all { _ = suggested(season, range, stays_on_parcel: true) }
+    for season in Season.all {
+      stations += suggested(season, range, stays_on_parcel: true).stations
+    }
   }
+
+  expect checksum(stations) == 512_278_279
 }
 
 test "a pin in the map's corner is too far from the parcel for 200 ft, and the search gives up" {
