@@ -5,9 +5,9 @@ import widgets/toasts
 import ./hand
 import ./keys
 import ./rules/farm { Corner }
+import ./rules/fitness
 import ./rules/geometry { Point }
 import ./rules/plan { Letter, Plan, Refusal, Station }
-import ./rules/search
 import ./rules/seasons { Seasons }
 import ./rules/sight { Conditions, Range, Season }
 import ./rules/survey { Survey }
@@ -156,7 +156,7 @@ pub fn clear() {
 
 // A tab that missed another's save may still be offering a plan for the old terms.
 pub fn borrow(suggestion: Plan) {
-  if settle(it => search.borrow(edit it, suggestion)) {
+  if settle(it => fitness.borrow(edit it, suggestion)) {
     choose(:nothing)
   } else {
     toasts.show("Another tab has changed the plan, so the search is starting over.")

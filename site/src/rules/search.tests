@@ -1,7 +1,10 @@
 import random
-import ./clearance { gap_between }
+import ./clearance { gap_between, leaves_room }
+import ./plan { Station }
+import ./road
 import ./scatter { scattered_plan }
 import ./sight { Conditions, Range }
+import ./survey { Survey }
 
 // The smaller angle between the two legs at each station, in degrees.
 fn angles_of(drawn: Survey) -> List<F64> {
@@ -64,18 +67,6 @@ test "the summer plans at 600 and 650 ft don't double back" {
   drawn = suggested(:summer, each(600, 650))
   expect drawn.stations.size <= 4
   for angle in angles_of(drawn) { expect angle >= 20.0 }
-}
-
-test "an angle is wide from 20° up to going straight on, whichever way it faces or turns" {
-  station = Point(600, 400)
-  for facing in 0..360 by 7 {
-    for angle in [0.0, 10.0, 19.9, 20.1, 90.0, 160.1, 180.0] {
-      back = station.toward(F64(facing), 1000.0)
-      ahead = station.toward(F64(facing) + angle, 2000.0)
-      expect is_wide_angle(back, station, ahead) == (angle >= 20.0)
-      expect is_wide_angle(ahead, station, back) == (angle >= 20.0)
-    }
-  }
 }
 
 test "the winter plan at 450 ft has no station on Tamarack Road" {
@@ -188,28 +179,4 @@ test "a pin in the map's corner is too far from the parcel for 200 ft, and the s
   set_time_limit(120s)
   pins = [pin(0, 410, 320), pin(1, 1180, 780), pin(2, 930, 395), pin(3, 20, 20), pin(4, 545, 655)]
   expect fewest_setups(Terms { pins, range: 200, stays_on_parcel: true }, :winter) is none
-}
-
-test "a plan can't be borrowed once the pins, the range or the checkbox have changed" {
-  var mine =
-    Plan.through([Point(410, 320), Point(660, 235)], Conditions { season: :winter, range: 400 })
-  mine.set_pinned(0, true)
-  offer = fewest_setups(mine.terms(), :summer) else panic("no plan was found")
-  change = each(0..6)
-  match change {
-    1 => mine.set_pinned(0, false)
-    2 => mine.set_pinned(1, true)
-    3 => mine.set_range(410)
-    4 => {
-      mine.set_pinned(0, false)
-      mine.move(0, Point(411, 320))
-      mine.set_pinned(0, true)
-    }
-    5 => mine.set_stays_on_parcel(true)
-    else => {}
-  }
-
-  before = copy mine
-  expect borrow(edit mine, offer) == (change == 0)
-  expect mine == if change == 0 { offer } else { before }
 }
