@@ -17,6 +17,8 @@ pub data Spot { at: Point, goals: Int, neighbors: List<Int> = [] }
 
 pub fn Spot.sees(self, corner: Int) -> Bool { @goals & (1 << corner) != 0 }
 
+pub fn Spot.is_pin(self) -> Bool { @goals >> farm.corners.size != 0 }
+
 // The pins are the first spots.
 pub fn scout(terms: Terms, season: Season) -> List<Spot> {
   conditions = Conditions { season, range: terms.range }

@@ -17,7 +17,7 @@ test "the table agrees with trying every way" (seed: u16) {
     spots[b].neighbors.push(a)
   }
 
-  legs = legs_home(spots, 3)
+  legs = legs_home(spots, States { spot_count: 40, goal_count: 3 })
   for state, fewest in legs {
     for most in 0..5 {
       expect (fewest <= most) == can_get_home(spots, state >> 3, state & 7, most)
