@@ -1,8 +1,10 @@
 // A newspaper map for placing survey stations, so that every boundary corner can be seen.
 import widgets/shortcuts { Command }
 import widgets/toasts
+import ./choice
 import ./desk
 import ./field_book { BrowserPrinter, FieldBook, Printer }
+import ./history
 import ./map/annotations { NoteList }
 import ./map/lines { LineKey }
 import ./map/map { FarmMap, ViewCaption }
@@ -18,8 +20,8 @@ claim before desk.supersede(was, now) { now.stations == was.stations }
 with Printer = BrowserPrinter {}
 
 const commands = [
-  Command { id: desk.Direction.back, label: "Undo", keys: "mod+z" },
-  Command { id: desk.Direction.forward, label: "Redo", keys: "mod+shift+z" },
+  Command { id: history.Direction.back, label: "Undo", keys: "mod+z" },
+  Command { id: history.Direction.forward, label: "Redo", keys: "mod+shift+z" },
 ]
 
 view Page() {
@@ -30,7 +32,7 @@ view Page() {
     on.keydown={if @listener.press(event, commands) is some(direction) { desk.step(direction) }}
     on.keydown.escape={
       desk.put_back()
-      desk.choose(:nothing)
+      choice.choose(:nothing)
     }
   >
     <p class="masthead">

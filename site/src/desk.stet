@@ -1,10 +1,11 @@
 // The plan that's being worked on. Every change to it goes through this file.
 import storage
-import extra/undo
 import widgets/toasts
+import ./choice { choose }
 import ./hand
+import ./history
 import ./keys
-import ./rules/farm { Corner }
+import ./rules/farm
 import ./rules/fitness
 import ./rules/geometry { Point }
 import ./rules/plan { Letter, Plan, Refusal, Station }
@@ -21,16 +22,7 @@ live settled = @saved.value
 // The plan as this tab last saved or heard it, to tell whether another tab has changed any station.
 var known = copy @settled
 
-var history = undo.History<Plan>.new()
-
-pub live can_undo = @history.can_undo()
-pub live can_redo = @history.can_redo()
-
 pub live carried = hand.carried
-
-pub type Choice = nothing | station(Letter) | corner(Corner)
-
-pub var chosen = Choice.nothing
 
 pub live current = with_carried(@settled, @carried)
 pub live conditions = @current.conditions
@@ -38,8 +30,18 @@ pub live terms = @settled.terms()
 pub live findings = Survey(@current.stations, @conditions)
 pub live both_seasons = Seasons(@findings)
 pub live map_notes = notes_on(@findings, @both_seasons.summer)
-pub live chosen_station = if @chosen is :station(letter) { @current.find(letter) } else { none }
-pub live viewpoint = if @chosen is :corner(corner) { some(corner.at) } else { @chosen_station?.at }
+
+pub live chosen_station = if choice.chosen is :station(letter) {
+  @current.find(letter)
+} else {
+  none
+}
+
+pub live viewpoint = if choice.chosen is :corner(corner) {
+  some(corner.at)
+} else {
+  @chosen_station?.at
+}
 
 // The page opens on a plan that nearly works, so that there's something to mend.
 fn first_draft() -> Plan {
@@ -75,8 +77,6 @@ fn revise(change: pure fn(edit Plan)) {
 
 // A claim in app.stet names this call, to compare the plan before and after.
 fn supersede(edit was: Plan, take now: Plan) { was = now }
-
-pub fn choose(choice: Choice) { @chosen = choice }
 
 pub fn pick_up(drawn: Letter) -> Letter? {
   letter = try newest_letter(drawn)
@@ -168,7 +168,7 @@ fn settle<R, E>(change: fn(edit Plan) -> R fails E) -> R fails E {
   var next = newest_plan()
   outcome = change(edit next)
   put_back()
-  if next.stations != @settled.stations { @history.record(@settled) }
+  history.record(@settled, next)
   save(next)
   outcome
 }
@@ -180,15 +180,8 @@ fn save(next: Plan) {
 
 // The choice and the keys each stay with their station, if it has a new letter.
 fn keep_up_with(next: Plan) {
-  if @chosen is :station(was) {
-    choose(if next.letter_for(was, @known) is some(now) { :station(now) } else { :nothing })
-  }
-
-  if keys.holder() is some(was) {
-    now = next.letter_for(was, @known)
-    if now != was { keys.give_to(now) }
-  }
-
+  choice.follow(@known, next)
+  keys.follow(@known, next)
   @known = next
 }
 
@@ -212,21 +205,9 @@ fn newest_letter(drawn: Letter) -> Letter? {
   letter
 }
 
-pub type Direction = back | forward
-
-// Undo and Redo bring back stations, and leave the settings as they are now.
-pub fn step(direction: Direction) {
+pub fn step(direction: history.Direction) {
   put_back()
-  var restored = newest_plan()
-  match direction {
-    :back => @history.undo(edit restored)
-    :forward => @history.redo(edit restored)
-  }
-
-  restored.set_season(@conditions.season)
-  restored.set_range(@conditions.range)
-  restored.set_stays_on_parcel(@settled.stays_on_parcel)
-  save(restored)
+  save(history.step(direction, newest_plan()))
 }
 
 // Once another tab has changed the stations, Undo would erase its work.
@@ -234,7 +215,7 @@ fn follow_other_tab() {
   if @settled.stations == @known.stations { return }
   keep_up_with(@settled)
   put_back()
-  @history.clear()
+  history.clear()
 }
 
 pub fn refuse(refusal: Refusal) { toasts.show(explain(refusal)) }

@@ -1,4 +1,5 @@
 // The map, a layer at a time. One unit of the drawing is one foot.
+import ../choice
 import ../desk
 import ../rules/farm
 import ./annotations { Annotations, Leaders, MoreNotes }
@@ -49,7 +50,7 @@ view Layers() {
 pub view ViewCaption() {
   <MoreNotes count={desk.map_notes.size - @placed_notes.size}/>
   <p class="view-caption">
-    if desk.chosen is :corner(corner) {
+    if choice.chosen is :corner(corner) {
       "A station on the bright ground can see corner {corner.number}. "
     } else if desk.chosen_station is some(station) {
       "Station {station.name()} can see the bright ground. "
@@ -57,7 +58,7 @@ pub view ViewCaption() {
       "Click a numbered corner to light up the ground that it can be seen from."
     }
     if desk.viewpoint is not none {
-      <button class="link" on.click={desk.choose(:nothing)}>"Hide shading"</button>
+      <button class="link" on.click={choice.choose(:nothing)}>"Hide shading"</button>
     }
   </p>
 }

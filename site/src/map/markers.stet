@@ -1,4 +1,5 @@
 // The markers for the boundary corners and the stations.
+import ../choice
 import ../desk
 import ../rules/farm
 import ../rules/geometry { Line, Point }
@@ -13,10 +14,10 @@ const station_radius = 23
 
 pub view CornerMarker(coverage: Coverage) {
   live corner = coverage.corner
-  live is_chosen = desk.chosen == :corner(@corner)
+  live is_chosen = choice.chosen == :corner(@corner)
 
   fn toggle() {
-    desk.choose(if @is_chosen { :nothing } else { :corner(@corner) })
+    choice.choose(if @is_chosen { :nothing } else { :corner(@corner) })
   }
 
   <g
@@ -61,7 +62,7 @@ pub view StationMarker(station: Station) {
       "ArrowRight" => nudge(step, 0)
       "ArrowUp" => nudge(0, -step)
       "ArrowDown" => nudge(0, step)
-      "Enter" | " " => desk.choose(:station(station.letter))
+      "Enter" | " " => choice.choose(:station(station.letter))
       "Delete" | "Backspace" => desk.remove_station(station.letter)
       else => return
     }
@@ -100,7 +101,7 @@ pub view StationMarker(station: Station) {
 }
 
 pub fn show_chosen() {
-  if desk.chosen is :station(letter) { show_station(letter) }
+  if choice.chosen is :station(letter) { show_station(letter) }
 }
 
 pub fn show_station(letter: Letter) {

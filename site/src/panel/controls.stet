@@ -2,6 +2,7 @@
 import icons { Icon }
 import ../desk
 import ../hand
+import ../history
 import ../map/markers { show_station }
 import ../rules/sight
 import ./chosen { PinButton, PositionForm, ReletterButton }
@@ -54,10 +55,10 @@ pub view StationTools() {
     <PinButton station={desk.chosen_station}/>
     <ReletterButton station={desk.chosen_station}/>
     <div class="buttons">
-      <button disabled={not desk.can_undo} on.click={desk.step(:back)}>
+      <button disabled={not history.can_undo} on.click={desk.step(:back)}>
         <Icon name={icons.undo_2}/>"Undo"
       </button>
-      <button disabled={not desk.can_redo} on.click={desk.step(:forward)}>
+      <button disabled={not history.can_redo} on.click={desk.step(:forward)}>
         <Icon name={icons.redo_2}/>"Redo"
       </button>
     </div>

@@ -123,7 +123,8 @@ pub fn Plan.find(self, letter: Letter) -> Station? {
   @stations.first_where(it => it.letter == letter)
 }
 
-// The letter of the station that stands exactly where this one stood in an earlier plan.
+// The letter of the station that stands exactly where this one stood in an earlier plan. This is
+// the one to act on, since a guess could move or remove the wrong station.
 pub fn Plan.letter_in_place_of(self, letter: Letter, earlier: Plan) -> Letter? {
   claim every found: Letter {
     (result == found) == any was in earlier.stations {
@@ -135,9 +136,10 @@ pub fn Plan.letter_in_place_of(self, letter: Letter, earlier: Plan) -> Letter? {
   @stations.first_where(it => it.at == was.at)?.letter
 }
 
-// The letter that a station of an earlier plan goes by now. One that has left its place is known by
-// its letter, unless there has been a relettering, which may have given that to another.
-pub fn Plan.letter_for(self, letter: Letter, earlier: Plan) -> Letter? {
+// Where the choice or the keys go, if they were on this station in an earlier plan. Unlike
+// `letter_in_place_of`, this may guess, or else every nudge would drop them. A station that has
+// left its place is known by its letter, unless a relettering may have given that to another.
+pub fn Plan.letter_to_follow(self, letter: Letter, earlier: Plan) -> Letter? {
   if @letter_in_place_of(letter, earlier) is some(now) { return now }
 
   is_relettered =
