@@ -4,6 +4,7 @@ import widgets/toasts
 import ./choice
 import ./desk
 import ./field_book { BrowserPrinter, FieldBook, Printer }
+import ./hand
 import ./history
 import ./map/annotations { NoteList }
 import ./map/lines { LineKey }
@@ -11,11 +12,12 @@ import ./map/map { FarmMap, ViewCaption }
 import ./panel/controls { RangeSlider, SeasonSwitch, StationTools }
 import ./panel/delay { DelayCheck }
 import ./panel/suggestions { Suggestions }
+import ./saves
 import ./words/summary { deck, headline }
 
-// `desk.revise` moves no station, whatever change it's handed. The season's switch, the range's
+// `saves.revise` moves no station, whatever change it's handed. The season's switch, the range's
 // slider and "Stay on the parcel" each claim that they have no other way to save.
-claim before desk.supersede(was, now) { now.stations == was.stations }
+claim before saves.supersede(was, now) { now.stations == was.stations }
 
 with Printer = BrowserPrinter {}
 
@@ -29,9 +31,9 @@ view Page() {
 
   <main
     class="light {desk.conditions.season.name}"
-    on.keydown={if @listener.press(event, commands) is some(direction) { desk.step(direction) }}
+    on.keydown={if @listener.press(event, commands) is some(direction) { saves.step(direction) }}
     on.keydown.escape={
-      desk.put_back()
+      hand.put_back()
       choice.choose(:nothing)
     }
   >

@@ -6,3 +6,5 @@ import ./rules/plan { Station }
 pub var carried: Station? = none
 
 pub fn hold(take station: Station?) { @carried = station }
+
+pub fn put_back() { hold(none) }

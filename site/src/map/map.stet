@@ -1,6 +1,7 @@
 // The map, a layer at a time. One unit of the drawing is one foot.
 import ../choice
 import ../desk
+import ../hand
 import ../rules/farm
 import ./annotations { Annotations, Leaders, MoreNotes }
 import ./note_layout { lay_out }
@@ -16,7 +17,7 @@ live placed_notes = lay_out(desk.map_notes, desk.findings)
 pub view FarmMap() {
   <div
     class="frame"
-    class.carrying={desk.carried is not none}
+    class.carrying={hand.carried is not none}
     style.--zoom={viewport.zoom.scale}
     on.pointermove={pointer.move(event)}
     on.pointerup={pointer.lift(event)}

@@ -2,6 +2,8 @@
 import page
 import extra/gestures
 import ../desk
+import ../drag
+import ../hand
 import ../keys
 import ../rules/farm
 import ../rules/geometry { Point }
@@ -39,12 +41,12 @@ pub fn press_station(station: Station, event: PointerEvent) {
 
 // Returns the letter of the station that the press has picked up, if any.
 fn take_hold(station: Station, event: PointerEvent) -> Letter? {
-  if event.button != 0 or desk.carried is not none { return none }
+  if event.button != 0 or hand.carried is not none { return none }
 
   at = point_under(event)
   @grip = Grip { pointer: event.id, east: station.at.x - at.x, south: station.at.y - at.y }
   @click_at = (event.client_x, event.client_y)
-  desk.pick_up(station.letter)
+  drag.pick_up(station.letter)
 }
 
 pub fn press_corner(event: PointerEvent) {
@@ -61,7 +63,7 @@ fn press_marker(event: PointerEvent) {
 }
 
 pub fn press_ground(event: PointerEvent) {
-  is_marker_held = desk.carried is not none or @finger_on_corner is not none
+  is_marker_held = hand.carried is not none or @finger_on_corner is not none
   if event.button == 0 and not is_marker_held { @ground_presses.press(event) }
 }
 
@@ -71,21 +73,21 @@ pub fn move(event: PointerEvent) {
     if @click_at is some((x, y)) {
       if (event.client_x - x).hypot(event.client_y - y) <= slip { return }
       @click_at = none
-      if desk.carried?.is_pinned == true { desk.refuse(:pinned) }
+      if hand.carried?.is_pinned == true { desk.refuse(:pinned) }
     }
 
     at = point_under(event)
-    desk.carry_to(Point.nearest(F64(at.x + grip.east), F64(at.y + grip.south)))
+    drag.carry_to(Point.nearest(F64(at.x + grip.east), F64(at.y + grip.south)))
   }
 }
 
 pub fn lift(event: PointerEvent) {
-  if release(event) { desk.set_down() }
-  if @ground_presses.lift(event) { @just_added = desk.add_station(point_under(event)) }
+  if release(event) { drag.set_down() }
+  if @ground_presses.lift(event) { @just_added = desk.add_station(at: point_under(event)) }
 }
 
 pub fn cancel(event: PointerEvent) {
-  if release(event) { desk.put_back() }
+  if release(event) { hand.put_back() }
   @ground_presses.cancel(event)
 }
 
@@ -94,7 +96,7 @@ pub fn cancel(event: PointerEvent) {
 // is holding.
 pub fn gave_focus() -> Bool {
   @just_added.take() is not none
-    or desk.carried is not none
+    or hand.carried is not none
     or not page.exists("#map :focus-visible")
 }
 

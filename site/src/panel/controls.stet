@@ -5,12 +5,13 @@ import ../hand
 import ../history
 import ../map/markers { show_station }
 import ../rules/sight
+import ../saves
 import ./chosen { PinButton, PositionForm, ReletterButton }
 
 pub view SeasonSwitch() {
   // Changing the season never moves a station, whether it's settled or being dragged.
-  claim never uses Storage except [desk.revise]
-  claim never uses hand.hold except [desk.follow_other_tab]
+  claim never uses Storage except [saves.revise]
+  claim never uses hand.hold except [saves.follow_other_tab]
 
   <label class="season-switch">
     <input
@@ -29,7 +30,7 @@ pub view SeasonSwitch() {
 
 pub view StationTools() {
   fn add() {
-    letter = desk.add_station(desk.newest_plan().vacant_spot()) else return
+    letter = desk.add_station() else return
     show_station(letter)
   }
 
@@ -55,10 +56,10 @@ pub view StationTools() {
     <PinButton station={desk.chosen_station}/>
     <ReletterButton station={desk.chosen_station}/>
     <div class="buttons">
-      <button disabled={not history.can_undo} on.click={desk.step(:back)}>
+      <button disabled={not history.can_undo} on.click={saves.step(:back)}>
         <Icon name={icons.undo_2}/>"Undo"
       </button>
-      <button disabled={not history.can_redo} on.click={desk.step(:forward)}>
+      <button disabled={not history.can_redo} on.click={saves.step(:forward)}>
         <Icon name={icons.redo_2}/>"Redo"
       </button>
     </div>
@@ -66,8 +67,8 @@ pub view StationTools() {
 }
 
 pub view RangeSlider() {
-  claim never uses Storage except [desk.revise]
-  claim never uses hand.hold except [desk.follow_other_tab]
+  claim never uses Storage except [saves.revise]
+  claim never uses hand.hold except [saves.follow_other_tab]
 
   <div class="range">
     <label for="range">"Instrument range"</label>

@@ -5,6 +5,7 @@ import ../hand
 import ../rules/plan { Plan, Terms }
 import ../rules/search { fewest_setups }
 import ../rules/sight { Season }
+import ../saves
 import ../words/no_plan { why_no_plan }
 
 pub view Suggestions() {
@@ -17,8 +18,8 @@ pub view Suggestions() {
 }
 
 view ParcelCheckbox() {
-  claim never uses Storage except [desk.revise]
-  claim never uses hand.hold except [desk.follow_other_tab]
+  claim never uses Storage except [saves.revise]
+  claim never uses hand.hold except [saves.follow_other_tab]
 
   <label>
     <input
