@@ -2,6 +2,7 @@
 import widgets/toasts
 import ./choice { choose }
 import ./hand
+import ./keys
 import ./rules/fitness
 import ./rules/geometry { Point }
 import ./rules/plan { Letter, Plan, Refusal, Station }
@@ -69,7 +70,7 @@ pub fn add_station(at: Point? = none) -> Letter? {
   }
 
   choose(:station(letter))
-  Window.focus("station-{letter}")
+  keys.give_to_added(letter)
   letter
 }
 

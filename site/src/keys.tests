@@ -70,6 +70,18 @@ test "a finger on a station at the window's edge doesn't scroll the page" {
   expect tab.is_focused("Station D") and tab.bounding_box(whole) == before
 }
 
+test "on a phone, Add scrolls the page up to the new station" {
+  tab = open_page()
+  tab.resize(390, 400)
+  tab.scroll_by(css("html"), 0.0, 700.0)
+  wait(1s)
+  expect tab.bounding_box(css("#map")).y < -300.0
+  tab.tap("Add")
+  wait(1s)
+  expect tab.is_focused("Station F")
+  expect 0.0 <= tab.bounding_box(css("#station-5 .head")).y < 400.0
+}
+
 type Relettering = undo | redo | other_tab
 
 test "the keys and the choice each stay with their own station, whatever changes its letter" {

@@ -1,6 +1,7 @@
 // The markers for the boundary corners and the stations.
 import ../choice
 import ../desk
+import ../keys
 import ../rules/farm
 import ../rules/geometry { Line, Point }
 import ../rules/plan { Letter, Station }
@@ -14,6 +15,7 @@ const station_radius = 23
 
 pub view CornerMarker(coverage: Coverage) {
   live corner = coverage.corner
+  live id: HtmlName = "corner-{@corner.number}"
   live is_chosen = choice.chosen == :corner(@corner)
 
   fn toggle() {
@@ -21,7 +23,7 @@ pub view CornerMarker(coverage: Coverage) {
   }
 
   <g
-    id="corner-{@corner.number}"
+    id={@id}
     class="corner"
     class.unseen={not coverage.is_covered()}
     transform="translate({@corner.at.x} {@corner.at.y})"
@@ -30,11 +32,7 @@ pub view CornerMarker(coverage: Coverage) {
     tabindex="0"
     aria-label="Corner {@corner.number}"
     aria-pressed={@is_chosen}
-    on.focus={
-      if not pointer.gave_focus() {
-        viewport.show("corner-{@corner.number}", @corner.at, corner_radius)
-      }
-    }
+    on.focus={keys.arrive(() => viewport.show(@id, @corner.at, corner_radius))}
     on.pointerdown={pointer.press_corner(event)}
     on.click={toggle()}
     on.keydown.enter={toggle()}
@@ -72,7 +70,7 @@ pub view StationMarker(station: Station) {
   }
 
   <g
-    id="station-{station.letter}"
+    id={keys.marker_id(station.letter)}
     class="station"
     class.pinned={station.is_pinned}
     transform="translate({station.at.x} {station.at.y})"
@@ -81,9 +79,11 @@ pub view StationMarker(station: Station) {
     tabindex="0"
     aria-label="Station {station.name()}{if station.is_pinned { ", pinned" } else { "" }}"
     aria-describedby={if station.is_pinned { none } else { some("how-to") }}
-    on.focus={if not pointer.gave_focus() { show_station(station.letter) }}
+    on.focus={keys.arrive(() => show_station(station.letter))}
     on.keydown={press(event)}
     on.pointerdown={pointer.press_station(station, event)}
+    // With both handlers, the marker keeps hearing the pointer even beyond the map's edge. Its
+    // moves bubble up to FarmMap, which handles them.
     on.pointermove={}
   >
     <Grip station={station}/>
@@ -106,7 +106,7 @@ pub fn show_chosen() {
 
 pub fn show_station(letter: Letter) {
   station = desk.current.find(letter) else return
-  viewport.show("station-{letter}", station.at, station_radius)
+  viewport.show(keys.marker_id(letter), station.at, station_radius)
 }
 
 // An unseen disk that takes a press which just misses, unless another marker is nearer.

@@ -9,23 +9,23 @@ import ../rules/farm
 import ../rules/geometry { Point }
 import ../rules/plan { Letter, Station }
 
-// The pointer that carries a station, and how far the station's middle is from it, so that the
-// station doesn't jump when it's picked up by its edge.
-data Grip { pointer: Int, east: Int, south: Int }
-
 // A click or a tap may slip by this many pixels, and still not be a drag.
 const slip = 6.0
 
-var grip: Grip? = none
+// `east` and `south` say how far the station's middle is from the pointer, so that it doesn't jump
+// when it's picked up by its edge. `began_at` is in the window's pixels.
+data StationPress {
+  pointer: Int,
+  east: Int,
+  south: Int,
+  began_at: (F64, F64),
+  is_drag: Bool = false,
+}
 
-// Where on the screen the station was pressed, until the press turns into a drag.
-var click_at: (F64, F64)? = none
-
+// What's being pressed. Several fingers can be down at once, so each kind of thing has its own var.
+var on_station: StationPress? = none
 var finger_on_corner: Int? = none
-var ground_presses = gestures.Pointers.new()
-
-// The station that a click or a tap has added, until it gets the focus.
-var just_added: Letter? = none
+var on_ground = gestures.Pointers.new()
 
 pub fn press_station(station: Station, event: PointerEvent) {
   press_marker(event)
@@ -44,8 +44,13 @@ fn take_hold(station: Station, event: PointerEvent) -> Letter? {
   if event.button != 0 or hand.carried is not none { return none }
 
   at = point_under(event)
-  @grip = Grip { pointer: event.id, east: station.at.x - at.x, south: station.at.y - at.y }
-  @click_at = (event.client_x, event.client_y)
+  @on_station = StationPress {
+    pointer: event.id,
+    east: station.at.x - at.x,
+    south: station.at.y - at.y,
+    began_at: (event.client_x, event.client_y),
+  }
+
   drag.pick_up(station.letter)
 }
 
@@ -59,52 +64,47 @@ fn press_marker(event: PointerEvent) {
   event.stop_propagation()
 
   // A finger that's already on the ground is now one of two, and so isn't a tap.
-  @ground_presses = gestures.Pointers.new()
+  @on_ground = gestures.Pointers.new()
 }
 
 pub fn press_ground(event: PointerEvent) {
   is_marker_held = hand.carried is not none or @finger_on_corner is not none
-  if event.button == 0 and not is_marker_held { @ground_presses.press(event) }
+  if event.button == 0 and not is_marker_held { @on_ground.press(event) }
 }
 
 pub fn move(event: PointerEvent) {
-  _ = @ground_presses.move(event)
-  if @grip is some(grip) and grip.pointer == event.id {
-    if @click_at is some((x, y)) {
-      if (event.client_x - x).hypot(event.client_y - y) <= slip { return }
-      @click_at = none
-      if hand.carried?.is_pinned == true { desk.refuse(:pinned) }
-    }
-
-    at = point_under(event)
-    drag.carry_to(Point.nearest(F64(at.x + grip.east), F64(at.y + grip.south)))
+  _ = @on_ground.move(event)
+  press = copy (@on_station else return)
+  if press.pointer != event.id { return }
+  if not press.is_drag {
+    (x, y) = press.began_at
+    if (event.client_x - x).hypot(event.client_y - y) <= slip { return }
+    @on_station = StationPress { ..press, is_drag: true }
+    if hand.carried?.is_pinned == true { desk.refuse(:pinned) }
   }
+
+  at = point_under(event)
+  drag.carry_to(Point.nearest(F64(at.x + press.east), F64(at.y + press.south)))
 }
 
 pub fn lift(event: PointerEvent) {
   if release(event) { drag.set_down() }
-  if @ground_presses.lift(event) { @just_added = desk.add_station(at: point_under(event)) }
+  if @on_ground.lift(event) {
+    added = desk.add_station(at: point_under(event))
+    keys.set_owed_to_press(added is not none)
+  }
 }
 
 pub fn cancel(event: PointerEvent) {
   if release(event) { hand.put_back() }
-  @ground_presses.cancel(event)
+  @on_ground.cancel(event)
 }
 
-// A marker asks this as it gets the focus, so that the map never slides from under a press. The
-// browser's answer isn't enough, since it can credit the keys with a station that a finger added or
-// is holding.
-pub fn gave_focus() -> Bool {
-  @just_added.take() is not none
-    or hand.carried is not none
-    or not page.exists("#map :focus-visible")
-}
-
-// Returns whether this pointer had a grip on a station.
+// Ends this pointer's press on a marker, and returns whether that was a station.
 fn release(event: PointerEvent) -> Bool {
   if @finger_on_corner == event.id { @finger_on_corner = none }
-  if @grip?.pointer != event.id { return false }
-  @grip = none
+  if @on_station?.pointer != event.id { return false }
+  @on_station = none
   true
 }
 
