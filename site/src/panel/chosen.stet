@@ -5,13 +5,13 @@ import ../map/markers { show_chosen }
 import ../rules/geometry { Point }
 import ../rules/plan { Letter, Station }
 import ../words/entries { position_of }
-import ../words/refusals { explain }
+import ../words/typed { Objection }
 
 // A reason may name another station, so it depends on everyone's letters.
 data Situation { letter: Letter?, at: Point?, letters: List<Letter> }
 
 // What was typed, and why it was refused. That stands for as long as the situation does.
-data RefusedPosition { typed: (Text, Text), reason: Text, situation: Situation }
+data RefusedPosition { typed: (Text, Text), reason: Objection, situation: Situation }
 
 live situation = Situation {
   letter: desk.chosen_station?.letter,
@@ -50,7 +50,7 @@ pub view PositionForm(station: Station?) {
     if station?.is_pinned == true {
       // Text that was never applied mustn't pass for the control point's position.
       if @refusal?.typed != (@northing, @easting) { show_position() }
-    } else if @refusal?.reason == explain(:pinned) {
+    } else if @refusal?.reason == :pinned {
       @refusal = none
     }
   }
@@ -60,7 +60,7 @@ pub view PositionForm(station: Station?) {
     desk.retype(letter, @northing, @easting) catch refused {
       @refusal = RefusedPosition {
         typed: (@northing, @easting),
-        reason: refused.reason,
+        reason: refused,
         situation: @situation,
       }
 
@@ -81,7 +81,7 @@ pub view PositionForm(station: Station?) {
       <input inputmode="numeric" disabled={station is none} value={edit @easting}/>
     </label>
     <button disabled={station is none}>{button_label("Move", station)}</button>
-    <p role="alert">{@refusal?.reason else ""}</p>
+    <p role="alert">{@refusal?.reason.sentence() else ""}</p>
   </form>
 }
 

@@ -1,11 +1,27 @@
 // A position that the chief has typed for a station.
 import ../rules/farm
 import ../rules/geometry { Point }
-import ../rules/plan { Letter, Plan, Refusal, are_apart, keeps_pins }
+import ../rules/plan { Letter, Plan, Station, are_apart, keeps_pins }
 import ./entries { Position, leads_to, point_at }
 import ./refusals
 
-pub data Refused { reason: Text }
+// Why a position is refused. She can't see where a typed place is, so this names what's there.
+pub type Objection =
+  | pinned
+  | not_whole(field: Text)
+  | too_near(Station)
+  | in_the(thing: Text)
+  | off_the_map
+
+pub fn Objection.sentence(self) -> Text {
+  match self {
+    :pinned => refusals.explain(:pinned)
+    :not_whole(field) => "The {field} has to be a whole number of feet, such as 4,800."
+    :too_near(other) => "That’s less than {plan.min_spacing} ft from station {other.name()}."
+    :in_the(thing) => "That’s in the {thing}."
+    :off_the_map => "That’s off the map, or within {farm.margin} ft of its edge."
+  }
+}
 
 pub fn retype(edit draft: Plan, letter: Letter, northing: Str, easting: Str) {
   claim if fails { identical(draft, old draft) }
@@ -21,16 +37,20 @@ pub fn retype(edit draft: Plan, letter: Letter, northing: Str, easting: Str) {
       }
   }
 
-  if draft.find(letter)?.is_pinned == true { fail Refused { reason: refusals.explain(:pinned) } }
+  if draft.find(letter)?.is_pinned == true { fail Objection.pinned }
 
   position = Position {
-    northing: whole_feet(northing) else fail not_whole("northing"),
-    easting: whole_feet(easting) else fail not_whole("easting"),
+    northing: whole_feet(northing) else fail Objection.not_whole("northing"),
+    easting: whole_feet(easting) else fail Objection.not_whole("easting"),
   }
 
-  point = point_at(position) else fail Refused { reason: off_the_map }
+  point = point_at(position) else fail Objection.off_the_map
   draft.move(letter, point) catch refusal {
-    fail Refused { reason: explain(refusal, draft, letter, point) }
+    fail match refusal {
+      :crowded => Objection.too_near(crowding(draft, letter, point))
+      :no_footing => why_no_footing(point)
+      :pinned | :no_letters_left | :no_pins_left => panic("an unpinned station only needs room")
+    }
   }
 }
 
@@ -41,27 +61,24 @@ fn whole_feet(text: Str) -> Int? {
   if typed.has(',') and typed != number.with_commas() { none } else { number }
 }
 
-fn not_whole(field: Str) -> Refused {
-  Refused { reason: "The {field} has to be a whole number of feet, such as 4,800." }
+// The other station that's too near the point.
+fn crowding(draft: Plan, letter: Letter, point: Point) -> Station {
+  draft.stations.first_where(it => it.letter != letter and not are_apart(it.at, point))
+    else panic("only another station makes a place crowded")
 }
 
-const off_the_map: Text = "That’s off the map, or within {farm.margin} ft of its edge."
+fn why_no_footing(point: Point) -> Objection {
+  require not farm.is_open_ground(point)
 
-// She can't see where a typed place is, so this names what's there.
-fn explain(refusal: Refusal, draft: Plan, letter: Letter, point: Point) -> Text {
-  near = draft.stations.first_where(it => it.letter != letter and not are_apart(it.at, point))
-  if refusal == :crowded and near is some(other) {
-    return "That’s less than {plan.min_spacing} ft from station {other.name()}."
-  }
+  // If there's ever a new kind of bad ground, it can't pass for the map's edge.
+  claim if result == :off_the_map { not (20 <= point.x <= 1180 and 20 <= point.y <= 780) }
 
-  if farm.pond.has(point) { return "That’s in the pond." }
+  if farm.pond.has(point) { return :in_the("pond") }
   for obstacle in farm.obstacles {
-    if obstacle.kind != :trees and obstacle.shape.has(point) {
-      return "That’s in the {obstacle.name}."
-    }
+    if obstacle.kind != :trees and obstacle.shape.has(point) { return :in_the(obstacle.name) }
   }
 
-  off_the_map
+  :off_the_map
 }
 
 test "feet are whole, with or without the comma" {
