@@ -1,33 +1,44 @@
 # Survey Sight Line Planner
 
-A newspaper map of a made-up farm, for finding how few tripod setups will see every boundary corner, with the leaves on the trees or off. It's a web page with no server, written in Stet. Stet's pages are experimental, and this one has been tried only in Chromium.
+Before driving out, a survey crew chief wants to know how few tripod setups will see every boundary corner, with the leaves on the trees or off. This page lets her find out on a newspaper map of a made-up farm, and print the plan for her crew.
 
-    stet run --watch    # serves the page, and needs Node 22.15 or later
-    stet test --scripts # runs the tests, some of them in Chromium
-    stet prove          # proves the claims
-    stet release        # writes the site to site/dist
+It has no server, and saves the plan in the browser. It's written in Stet, whose pages are experimental, and has been tried only in Chromium.
 
-## Using it
+## Making a first plan
 
-- **Drag a station,** or click open ground to add one. The headline names the unseen corners, a red cross marks where a line strikes, and the notes say why.
-- **Flip the season,** and set the instrument's range. Two insets show whether the plan survives a delay.
-- **Click a station** to light up what it can see, or **a corner** to light up where it can be seen from.
-- **Type a station's northing and easting, and pin it** as a control point. The search then builds on the pins.
-- **Reletter from the station where the crew parks,** so that the stakes read A, B, C as it walks.
-- **Match the search's count** of setups, or borrow its plan. Then print the field book, which says where to set up and lists every shot.
+Run `stet run --watch` in this folder, and open http://127.0.0.1:8080. That needs Node 22.15 or later. If you've used the page before, open it in a private window, so that it starts from the first plan.
 
-The arrow keys move the focused station 10 ft, or 1 ft with Shift. Delete removes it, Escape calls off a drag, and Ctrl+Z and Ctrl+Shift+Z undo and redo. The plan is saved in the browser.
+1. The page opens on five tripod setups, A to E, in winter with a range of 400 ft. The headline is "Corners 1 and 8 remain unseen in winter". A red cross marks where each blocked line strikes, and a note says why.
+2. Click A, type 4,690 for its northing and 5,200 for its easting, and press "Move A". You could also drag it there. The headline becomes "Every corner is seen in winter, from 5 setups", and the loop is closed.
+3. Flip the switch to summer. The woodlot closes up, and the headline is "Corner 3 remains unseen in summer".
+4. In the same way, move C to a northing of 4,760 and an easting of 5,870, and then B to 4,840 and 5,490. Under "Does it survive a delay?", the page now says "Yes. It works with the leaves on or off."
+5. Look under "How few would do?". The page's own search gets by with "4 in winter and 5 in summer", so you've matched it. "Use summer plan" would borrow its plan in place of yours.
+6. The crew will park at E, so click E and press "Reletter from E". The stakes now read A, B, C as the crew walks.
+7. Press "Print for the crew". The printout has the map and the field book, which lists every shot and begins with where to set up:
 
-## The rules
+| Station | Northing | Easting |
+|-|-|-|
+| A | 4,475 | 5,415 |
+| B | 4,690 | 5,200 |
+| C | 4,840 | 5,490 |
+| D | 4,760 | 5,870 |
+| E | 4,460 | 5,680 |
 
-From the brief:
+## Terms
+
+- A **station** is a tripod setup. The **loop** joins the stations in walking order, by lines called **legs**. A **shot** is the line from a station to a corner. The **range** is the farthest that the instrument can see.
+- The three **settings** are the season, the range and the checkbox "Stay on the parcel".
+- A **northing** and an **easting** give a position in whole feet. Both are 5,000 at corner 1, and north is up the map.
+- A **pinned** station is a control point, which the plan has to keep.
+- The **chosen** station is the one that the buttons name, such as "Remove B". The map rings it, and lights up the ground that it can see. A corner can be chosen instead, to light up where it can be seen from.
+- **The keys** are Delete and the arrow keys. A station has them when it has the browser's focus, which Tab can give it without choosing it.
+- **A missed save** is a change that another tab saved and this one didn't hear of, as when the browser had frozen it. The tab **catches up** by reading the saved plan again.
+
+## The ten rules that must always hold
 
 1. A corner is covered exactly when some station has a clear line to it within the range.
 2. The loop is closed only when every station can see both its neighbors.
 3. Changing the season never moves a station.
-
-From the owner, and these must always hold too:
-
 4. While a station is pinned, nothing moves it, changes its letter or takes it out of the plan.
 5. A plan can be borrowed only if it fits the pins, the range and "Stay on the parcel" as they stand. It sees every corner and closes, with 3 ft to spare and no angle under 20°.
 6. Pins and "Stay on the parcel" never change which corners a plan covers, or whether its loop is closed.
@@ -36,47 +47,69 @@ From the owner, and these must always hold too:
 9. A click or a tap never moves a station.
 10. Delete, the arrow keys, Remove and Move never act on a station that the page showed as neither chosen nor visibly focused.
 
-Also from the owner:
+## The other rules
 
-- The range limits the loop's legs.
-- A suggested plan sees every corner and closes. Each leg, and the shot that's drawn to each corner, stays at least 3 ft from everything that blocks in the plan's season, ends included. The two legs at each station make an angle of at least 20°, where going straight on is 180°. No station that the search adds stands on Tamarack Road's paving, though the verge and the farm lane are fine.
-- The 3 ft, the 20° and the road bind only the search. In the chief's own plan any gap is clear, three stations in a row can close, and a station may stand in the road.
-- A plan may have stations off the parcel, and the field book marks them. The boundary line is on the parcel.
-- "Stay on the parcel" keeps the stations that the search adds on the parcel, and never binds the chief's own. It starts off, is saved, and is left alone by Undo. With it on and no pins, both seasons have a plan at every stop of the slider.
-- A press on a station is a click until it's more than 6 pixels from where it began. A click chooses the station, and isn't a step to undo. Past 6 pixels it's a drag, even if it then comes back nearer.
-- The keys go to a station that's clicked, tapped or dragged, by a mouse or a finger. They stay with their station when its letter changes, whatever changes it, and whether or not it's chosen.
-- The chosen station's northing and easting can be typed, in whole feet, with or without the comma. Both apply together, as one Undo step. A place where no station may stand, or anything but a whole number, is refused with the reason, and the station stays put.
-- Unpin keeps whatever is in those fields. "Unpin it first" then goes, and any other reason stays. Pin keeps a refused position with its reason, and otherwise shows the station's own.
-- Up to five stations can be pinned. A pinned one is a triangle, is read out as pinned, and is a "Control point" in the field book. Trying to drag, nudge, retype or remove it says to unpin it first. Clear all keeps it, and no note says that it can go.
-- Pinning or unpinning is one Undo step, and counts as changing the stations. Pins are saved, and a plan that was saved before there were pins opens with none.
-- A suggested plan has each pinned station, in its place, with its letter and still pinned, in any order. The 3 ft and the 20° bind them too. Added stations take the first free letters.
-- The search starts over when the pins, the range or the checkbox change, and answers within about five seconds. If a season has no plan, the page says so and offers the other's. It names any pinned station that's in or within 3 ft of something that blocks in that season, and the thing.
-- Reletter makes the chosen station A, and the others B, C and so on, round the loop in its present direction. The field book then starts from it, and it stays chosen. It works on any number of stations, whether or not the loop is closed.
-- Relettering is one Undo step, unless it changes nothing. It's saved, and counts as changing the stations. Only the button reletters.
-- If relettering would change a pinned station's letter, nothing changes, and the page names each such station. If every pin would keep its letter, it goes ahead.
-- If she has sorted the field book's legs by a column, they stay sorted that way after a relettering.
-- A tab that missed another's save can't always know which station is which. So anything done to a station there applies to the one that now stands exactly where the tab showed it, whatever its letter. If none stands there, even if it was only moved a foot, the plan doesn't change. The tab catches up, says that another tab has changed the plan, and leaves no station chosen or under the keys.
-- Add puts a station at least 3 ft from every building and hedge.
+### Lines and the loop
+
+- Buildings and hedges block a line all year, and trees only in summer. Grazing one counts, but any gap is clear. The pond and the slope of the ground block nothing.
+- The range limits legs as well as shots. A line that's both blocked and too long is shown as blocked.
+- A loop takes at least three stations. They may be in a row, and it may cross itself.
+- One shot is drawn to each corner: the shortest clear one, or else the nearest station's.
+
+### Adding and moving stations
+
+- A station can't stand on a building, a hedge or the pond, within 20 ft of the map's edge, or within 25 ft of another. It can stand in the road, off the parcel, or among trees, where summer blinds it. There can be 26, from A to Z.
+- A click on open ground adds a station there. The Add button picks a place at least 3 ft from every building and hedge, though you can put a station closer. Either way, it joins the loop where it adds the least walking.
+- A press on a station is a click, which chooses it, until it's more than 6 pixels from where it began. From then on it's a drag, even if it comes back nearer. Escape calls off a drag, and leaves nothing chosen.
+- An arrow key chooses the station that has the keys and nudges it 10 ft, or 1 ft with Shift. Delete removes it, and Enter or Space just chooses it.
+
+### The choice and the keys
+
+- The keys go to a station that's added, clicked, tapped or dragged, but not to one that's right-clicked. A station that has them and isn't chosen always has a focus ring, and one that a finger has pressed may have it too.
+- The choice and the keys each stay with their station when its letter changes, whatever changes it. If it has left its place and the letters have changed too, it loses both.
+
+### Typing a position
+
+- The fields take the chosen station's northing and easting, and Move applies both together. Each has to be a whole number, with any comma in its place, so "48,00" and "4800.0" are refused.
+- If a position is refused, or no station may stand there, the station stays put. The text stays in the fields with the reason, until the station moves, another is chosen or the plan's letters change.
+- Pinning shows the station's own position, unless the fields still hold just the text that was refused. Unpinning keeps the text, and any reason but "Unpin it first". That's so whether the button, Undo, Redo or another tab changes the pin.
+
+### Pins and letters
+
+- Up to five stations can be pinned. A pinned one is a triangle, is read out as pinned, and is a "Control point" in the field book.
+- Trying to drag, nudge, retype or remove a pinned station says to unpin it first. Clear all keeps it, and no note says that it can go.
+- Only the Reletter button reletters a plan. It makes the chosen station A, and the others B, C and so on, round the loop in its present direction. It works on any number of stations, whether or not the loop is closed.
+- If that would change a pinned station's letter, nothing changes, and the page names each such station. So one pin can rule out every relettering.
+
+### Suggested plans
+
+- In a suggested plan, each leg and each corner's shot stays at least 3 ft from everything that blocks in the plan's season, ends included. The two legs at each station make an angle of at least 20°, where going straight on is 180°.
+- It has each pinned station, in its place, with its letter and still pinned, in any order. The 3 ft and the 20° bind those too.
+- The stations that the search adds take the first free letters. None stands on Tamarack Road's paving, though the verge and the farm lane are fine.
+- "Stay on the parcel", which starts off, keeps those added stations on the parcel, and never binds your own. The boundary line is on the parcel. With no pins, both seasons have a plan at every stop of the range's slider, whether or not it's ticked.
+- The search starts over when the pins, the range or that checkbox change, and answers within about five seconds. Borrowing a plan switches to its season.
+- If a season has no plan, the page says so and offers the other's. It names any pinned station that's in or within 3 ft of something that blocks in that season, and the thing.
+
+### Undo and saving
+
+- Each change to the stations is one step to undo, be it a whole drag, a typed position, a pin or a relettering. Anything that changes none of them, such as a click, isn't a step.
+- Ctrl+Z undoes, and Ctrl+Shift+Z redoes. They leave the settings alone. In a position's field, Ctrl+Z undoes only the text.
+- Only Undo brings back a cleared or replaced plan. It's lost on a reload, or when another tab changes the stations, their pins or their letters.
+- The stations, their pins and the settings are saved at every change. A plan that was saved without pins opens with none. If the saved plan can't be read, the page opens on the first plan without saying so.
+
+### Other tabs
+
+- Every tab shares one plan. Hearing that another has changed the stations calls off a drag.
+- After a missed save, a tab can't always know which station is which. So anything done to a station, including setting down a drag, applies to the one that now stands exactly where the tab showed it, whatever its letter.
+- If none stands there, even if it was only moved a foot, the plan doesn't change. The tab catches up, says that another tab has changed the plan, and leaves no station chosen or under the keys.
+- Choosing a station with Enter or Space doesn't make a tab catch up, but whatever you then do to it will.
+
+### The map and the field book
+
 - The map has room for up to six notes, and a wide screen says how many more there are. No line strikes through a place name.
-- The field book gives a northing and an easting in whole feet for each station, in the loop's order, and for each corner. Both are 5,000 at corner 1, and north is up the map. Thousands have a comma.
-- When a station or a corner gets the focus from the keyboard, or a station is nudged or made by Add, the map pans to show it, at the same zoom. If it's already wholly in view, the map stays still.
-- Only Undo brings back a cleared or replaced plan. Undo is lost on a reload, or when another tab changes the stations.
-
-Decided here:
-
-- Buildings and hedges block a line all year, and trees only in summer. Grazing one counts. The pond and the slope of the ground block nothing.
-- A loop takes at least three stations, and may cross itself. A new station joins it where it adds the least walking.
-- A station can stand among trees, where summer blinds it. It can't stand on a building, a hedge or the pond, or within 25 ft of another. There can be 26, from A to Z.
-- One shot is drawn to each corner: the shortest clear one, or else the nearest station's. A line that's both blocked and too long is shown as blocked.
-- Distances are shown rounded up to the foot.
-- A typed comma has to be in its place, so "48,00" is refused, and so is "4800.0". What was refused stays in the field with the reason, until the station moves, another is chosen or the plan's letters change. A zoomed map pans to a typed position.
-- Once she has edited a refused position, it's no longer the one that was refused, so Pin shows the station's own. The fields treat a pin that Undo, Redo or another tab changes just as they do the button's.
-- Add's 3 ft binds only the button. A click, a drag or a typed position can put a station closer.
-- The same station stays chosen when Undo, Redo or another tab changes its letter. If it has left its place and the letters have changed too, it loses the choice and the keys.
-- Hearing that another tab has changed the stations calls off a drag. If the tab missed that save, the drag is set down by the rule for a missed save. Choosing a station with Enter or Space doesn't make a tab catch up, but whatever she then does to it will.
-- A right click doesn't give a station the keys. One that has them and isn't chosen always has the focus ring. One that a finger has pressed may have it too.
-- Undo brings back stations and their pins, and leaves the season and the range alone. Borrowing a plan switches to its season.
-- A marker is wholly in view when its focus ring is. The map never pans past its own edge, so a station right beside that edge can still have its ring cut. A click or a tap doesn't pan the map.
+- A zoomed map pans, at the same zoom, to show a station or a corner that gets the focus from the keyboard, and a station that's nudged, typed or made by Add. It stays still if that marker's focus ring is already wholly in view, and for a click or a tap. It never pans past its own edge, so a ring right beside that edge can still be cut.
+- The field book gives the position of each corner, and of each station in the loop's order. It marks the stations that are off the parcel. Legs that you've sorted by a column stay sorted after a relettering.
+- Distances are rounded up to the foot, and thousands have a comma.
 - The printout has the whole map, without the screen's zoom or shading.
 
 ## The search's limits
@@ -90,61 +123,50 @@ Decided here:
 
 ## What's proved
 
-The proofs are about the rules behind the page, whose files are named in brackets. They share three gaps:
+`stet prove` proves these for every input, about the rules in site/src/rules and site/src/words. It's only tested that the page applies a rule to the right station and the current plan, and that it draws and writes the answer correctly. No proof says that the code never panics. Any other gap is in italics.
 
-- That the pointer, the keys and the buttons apply a rule to the right station and the current plan is only tested.
-- What the page draws and writes from a rule's answer is only tested. That includes names, letters, commas and rounding to the foot.
-- No proof says that the code never panics.
-
-| What's proved | What else is only tested |
-|-|-|
-| **Lines** (sight, shape). A line is called clear exactly when it's within the range and touches nothing that blocks in that season. A blocked line's strike is the first point that touches. A clear line is clear from its other end, and one that's clear in summer is clear in winter, and at any longer range. | That each obstacle is convex. One with a dent would block less than its outline. |
-| **Corners** (survey). A corner is covered exactly when some station has a clear line to it, and the list of unseen corners has all the others. A corner's shot is the shortest clear one from a station, or else the shortest of all. | |
-| **The loop** (survey). It's called closed exactly when it has three stations or more and each sees both neighbors. Each leg runs from a station to the next. Every leg and shot says truly whether it's clear, too long or blocked, and by what. | |
-| **Clearance** (clearance). A line that's said to have 3 ft to spare is at least that far from the outline of everything that blocks in that season. | That every line with 3 ft to spare is accepted, even exactly 3 ft. |
-| **Positions** (words/entries). The field book has an entry for each station, in order, and for each corner. Its northing and easting, measured from corner 1, lead exactly to that point. A station is marked off the parcel exactly when it's outside the boundary, and as a control point exactly when it's pinned. | That the parcel is convex, as the proof takes it to be. |
-| **The season** (plan, app, panel/). Changing the season, the range or "Stay on the parcel" moves no station, even one that's being dragged. This proof also covers the three controls, by Stet's experimental model of a page. | That each control sets the value that it shows, the few lines of desk.stet that save it, and what other tabs then do. |
-| **A delay** (seasons, survey, words/summary). Both seasons are judged with the same stations and range. The verdict is "Yes" exactly when the plan works in both, and "No" exactly when it works only in winter. Summer takes just the corners and legs that can be shot in winter and not in summer. | |
-| **The headline** (words/summary). It begins "Every corner is seen", and the line under it "The loop is closed", exactly when that's so. | The rest of their words, including the unseen corners' numbers. |
-| **Stations** (plan, farm). A plan's stations have different letters, are at least 25 ft apart, and are on open ground. That's all the ground at least 20 ft inside the map and off the buildings, the hedges and the pond. | That a dragged station slides to open ground *nearby*. |
-| **Changes** (plan). A station can be added exactly where there's open ground 25 ft from the others, while a letter is free. It joins the loop where it adds the least walking. An unpinned station can be moved to any such place. Adding, moving and removing keep the season, the range, and the other stations' places and order. A change that's refused changes nothing. | Measuring the walk, and which letter a new station gets. |
-| **Pins** (plan, survey). A plan has at most five, and pinning is refused exactly when it would make a sixth. Adding, moving, retyping, removing, relettering, clearing and borrowing each keep every pinned station in its place, with its letter and its pin. Clearing keeps no other station. Pinning moves no station. Pins and "Stay on the parcel" never change which corners are covered, or whether the loop is closed. | That Undo, Redo, a drag and another tab don't move a pinned station. |
-| **Relettering** (plan, survey). The station that it starts from comes first, as A, and the rest follow in the loop's direction, with no gaps in their letters. No station is moved, added or removed, and each keeps its neighbors. The settings, the covered corners and whether the loop is closed all stay the same. It's refused exactly when a pinned station would get another letter, and then nothing changes. | Which pins a refusal names. |
-| **A missed save** (plan). Given the plan that a tab showed and the newest one, the station that's found is the one that stands exactly where the shown one did. None is found only if none stands there. | That everything done to a station goes by that answer, and what the tab does if there's none. Following the choice and the keys. |
-| **Typing** (words/typed). An accepted position never leaves the station anywhere but at the numbers that were read. A refused one changes nothing. | Reading the numbers, accepting a good position, and giving the right reason. That the station stays in the plan, and the unpinned others stay put. |
+- **Lines.** A line is called clear exactly when it's within the range and touches nothing that blocks in that season. A strike is the first point that touches. A clear line stays clear from its other end, in winter, and at any longer range. *It's only tested that each obstacle is convex, as the proof assumes.*
+- **Corners and the loop.** Rule 1 is proved, and the list of unseen corners has just those that aren't covered. A corner's shot is the shortest clear one, or else the shortest of all. The loop is called closed exactly when it has three stations or more and each sees both neighbors. Every leg and shot says truly whether it's clear, too long or blocked, and by what.
+- **Clearance.** A line that's said to have 3 ft to spare is at least that far from the outline of everything that blocks in that season. *It's only tested that every such line is accepted.*
+- **The settings.** Their controls move no station, even one that's being dragged. This rests on Stet's experimental model of a page. *It's only tested that each sets and saves the value that it shows, and what other tabs then do.*
+- **A delay.** Both seasons are judged with the same stations and range. The verdict is "Yes" exactly when the plan works in both, and "No" exactly when it works only in winter. Summer takes just the corners and legs that can be shot in winter alone.
+- **The headline.** It begins "Every corner is seen", and the line under it "The loop is closed", exactly when that's so. *The rest of their words are only tested.*
+- **Stations.** They have different letters, and stand at least 25 ft apart on open ground. One can be added exactly where there's such a place, while a letter is free, and it joins the loop where it adds the least walking. An unpinned one can be moved to any such place. Adding, moving and removing keep the season, the range, and the others' places and order, and a refused change changes nothing. *Measuring the walk, picking the letter, and sliding a dragged station to ground that's nearby are only tested.*
+- **Pins.** Pinning moves no station, and is refused exactly when it would make a sixth pin. Adding, moving, retyping, removing, relettering, clearing and borrowing each keep rule 4, and clearing keeps only the pins. Rule 6 is proved too. *It's only tested that Undo, Redo, a drag and another tab keep rule 4.*
+- **Relettering.** It keeps rules 7 and 8 and the settings, and the letters run from A in the loop's direction with no gaps. It's refused, and changes nothing, exactly when a pinned station would get another letter. *Which pins a refusal names is only tested.*
+- **A missed save.** The station that's found is the one that stands exactly where the shown one did, and none is found only if none stands there. *What the tab then does is only tested.*
+- **Typing.** An accepted position never leaves the station anywhere but at the numbers that were read, and a refused one changes nothing. *Reading the numbers, accepting a good position and giving the right reason are only tested. So is keeping the station in the plan, and the unpinned others in their places.*
+- **The field book.** It has a position for each station, in order, and for each corner, which leads exactly to that point. It marks a station as off the parcel or as a control point exactly when that's so. *It's only tested that the parcel is convex, as the proof assumes.*
 
 ## What's checked on every call
 
-The page tests these answers as it runs, and it's proved that one which fails is never given. The three gaps above apply here too.
+The page tests these answers as it runs, and it's proved that one which fails is never given. The gaps at the top of the last section apply here too.
 
-- A suggested plan sees every corner and closes, in its season and at the range that it was asked for, with 3 ft to spare on each leg and each corner's shot. It has the chief's pins and no others, and if "Stay on the parcel" is ticked, its other stations are on the parcel.
-- It has no angle under 20°, and no added station on the road. Measuring the angles and finding the paving are only tested. Each errs on the safe side, by 0.002° and a tenth of an inch at most.
-- All of that is checked again as a plan is borrowed, against the pins, the range and the checkbox as they are then. That a plan which fits is accepted is only tested.
+- A suggested plan meets rule 5, has your pins and no others, and adds no station on the road. That's checked when it's found, and again when it's borrowed. *Measuring the angles and finding the paving are only tested, and err on the safe side by 0.002° and a tenth of an inch at most. It's also only tested that a plan which fits is accepted.*
 - If a note says that a station can go, the plan works without it in the season that's shown, though perhaps not in the other. That station isn't pinned, and one is named whenever an unpinned one can go.
 - The place that Add picks is at least 3 ft from every building and hedge.
 
 ## What's only tested
 
-- What the page draws, and that each view is given the current plan. For generated plans, every line, strike and unseen corner is read back from the map and the insets, along with the field book's findings and the headline's numbers.
-- That each obstacle is drawn just where it blocks, on the map and the insets, and the road just where the search avoids it.
-- The notes, the count of those left off the map, the distances and the bearings.
-- Dragging, touch, the keys, Undo, saving, and panning to a marker. That includes rules 9 and 10, which are tried on drawn presses and steps.
-- What Pin and Unpin leave in the position's fields, against a plain model.
-- That a tab builds on another's save even if it missed it, and that another tab ends a drag or Undo only by changing the stations.
-- That the search finds a plan at every stop of the slider, on the parcel or not, and for a sample of pins. With no pins and the checkbox off, all 162 plans are the ones from before there were pins.
-- The added stations' letters, what's said when there's no plan, and that the search starts over when it should.
-- That the choice and the keys stay with their stations when the letters change. site/test/background_tab.mjs tries that with a tab that's really in the background. A missed save is only simulated, and so is touch.
-- That Undo, Redo and Clear all leave "Stay on the parcel" alone. Nothing checks that adding or removing a station does.
-- That a plan from before there were pins still opens.
-- That the place names are drawn over the lines.
-- The lit ground, in both seasons. It's drawn from 720 rays, and is tested to be right to within 10 ft of a shadow's edge, north to south and east to west.
-- That the print styles show the map, every station and every shot, with none cut off, however the map is zoomed, and that numbers line up under their headings.
-- That the field book fits a phone, with a gap after a leg's feet.
+`stet test --scripts` runs the tests, some of them in Chromium. They alone cover the following.
+
+- **The drawing.** Every line, strike and unseen corner of generated plans is read back from the map, its insets, the headline and the field book. Other tests check the notes, distances, bearings and place names, and that each obstacle and the road are drawn where the rules have them. The lit ground is right to within 10 ft of a shadow's edge, north to south and east to west.
+- **Working the page.** Tests drag, touch, use the keys, undo, save and pan, and run the example above. Rules 9 and 10 are tried on random presses and steps, and the position's fields against a plain model. Touch is only simulated.
+- **Other tabs.** Tests try each kind of change after a save that's heard and after one that's missed, and follow the choice and the keys. A missed save is only simulated.
+- **The search.** Tests check that it finds the same plans as ever at every stop of the slider, on the parcel or not, and for a sample of pins. They also cover the added stations' letters, what's said when there's no plan, and starting over.
+- **Paper and phones.** Tests check that the printout shows the whole map, every station and every shot, and that the field book fits a phone.
 
 Nothing checks colors or opacity, the names' halos, the browser's print dialog, or how a printout breaks into sheets. The search's speed was measured by hand.
 
 ## The code
 
-In site/src, rules/ has the geometry, the farm, the plan and the search, and words/ turns their findings into sentences. Neither has vars or views. desk.stet holds the plan, and hand.stet the station that's being dragged. keys.stet moves the focus between stations. map/, panel/ and field_book.stet draw them, and map/viewport.stet holds the zoom.
+The code is in site/src, and `stet release` builds it into site/dist.
+
+- rules/ has the geometry, the farm and the plan. There search.stet looks for a plan, and fitness.stet says whether one is fit to suggest. words/ turns their findings into sentences. Neither folder has vars or views.
+- saves.stet holds the saved plan and catches up with other tabs, and every change goes through it. desk.stet has the plan as it's shown, and what the controls can do to it.
+- choice.stet holds the choice, keys.stet moves the focus, and history.stet keeps Undo. drag.stet carries out a drag, while hand.stet holds the station.
+- app.stet, map/, panel/ and field_book.stet draw the page. map/pointer.stet follows a press, map/viewport.stet holds the zoom, and panel/position_fields.stet decides what the position's fields show.
+
+The .tests files share helpers.tests, steps.tests and rules/scatter.tests. site/test/background_tab.mjs tests a tab that's really in the background. Some spec functions and models look like copies of the code that they check. Keep them apart, so that one slip can't change both.
 
 The page uses Stet's look, icons, toasts, shortcuts, data_table, zoomable, gestures and undo. It leaves out tooltips, since the notes have to show without a hover, and the shortcuts' palette and help sheet, since there are only two commands.

@@ -1,6 +1,7 @@
 import test_tabs { BoundingBox, BrowserTab, css, open_tab, wait }
 import ./helpers {
-  drag, open_page, open_plan, rows_of, season_switch, station_rows, stations_on, text_of,
+  drag, open_page, open_plan, reletter, rows_of, season_switch, station_rows, stations_on, text_of,
+  type_position, wait_for_search,
 }
 import ./rules/geometry { Point }
 
@@ -230,4 +231,32 @@ test "the button asks for one printout" with Printer = FakePrinter {} {
   expect Printer.print.calls.size == 0
   tab.click("Print for the crew")
   expect Printer.print.calls.size == 1
+}
+
+test "the README's worked example runs as shown" with Printer = FakePrinter {} {
+  tab = open_page()
+  expect text_of(tab, "h1") == "Corners 1 and 8 remain unseen in winter"
+  type_position(tab, "A", "4,690", "5,200")
+  expect text_of(tab, "h1") == "Every corner is seen in winter, from 5 setups"
+  expect text_of(tab, ".deck").starts_with("The loop is closed")
+  tab.click(season_switch)
+  expect text_of(tab, "h1") == "Corner 3 remains unseen in summer"
+  type_position(tab, "C", "4,760", "5,870")
+  expect text_of(tab, ".verdict") == "No. It works in winter, but summer takes leg B–C."
+  type_position(tab, "B", "4,840", "5,490")
+  expect text_of(tab, ".verdict") == "Yes. It works with the leaves on or off."
+  wait_for_search(tab, shows: "4 in winter and 5 in summer")
+  expect tab.is_visible("Use summer plan")
+  reletter(tab, "E")
+  tab.click("Print for the crew")
+  expect Printer.print.calls.size == 1
+
+  tab.set_printing(true)
+  expect station_rows(tab) == [
+    "A | 4,475 | 5,415 | ",
+    "B | 4,690 | 5,200 | ",
+    "C | 4,840 | 5,490 | ",
+    "D | 4,760 | 5,870 | ",
+    "E | 4,460 | 5,680 | ",
+  ]
 }
